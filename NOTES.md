@@ -1,0 +1,20 @@
+# Notes
+
+## Open questions
+None.
+
+## Rules that must always hold
+1. The tickets that I'm charged for cover every minute of my stay, and the total is what they cost.
+2. No other tickets would have covered my stay for less, even on a night when the clocks change.
+3. Leaving later never costs me less, and nor does arriving earlier.
+4. I pay nothing if I leave within the free minutes, and nobody who stays longer parks for nothing.
+5. The clock that day and evening tickets go by never runs backwards.
+6. Each stay gets its own line, in order, whatever the other lines hold and whichever offsets its
+   times are written in.
+7. Nobody is charged from a tariff that has a mistake in it.
+
+## Other rules
+- The argument is always a path. There are no options, so `--help` and `-` name files.
+- A CR at the very end of a last line that has no LF isn't dropped, and belongs to a field.
+- A reader that closes standard output early is a failure to write: `output`, and exit 2.
+- If standard input fails partway through a line, that line isn't priced.
