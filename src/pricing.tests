@@ -1,0 +1,64 @@
+import ./clock { Change }
+import ./tariff { Evening }
+
+const city = Tariff {
+  hour: 250,
+  evening: Evening { price: 600, start: at(18, 0), end: at(6, 0) },
+  day: 1500,
+  free: 10,
+  offset: 0,
+}
+
+// Hours past 23 fall on later days.
+fn at(hour: Int, minute: Int) -> Int { hour * 60 + minute }
+
+test "a stay past the free minutes is covered from its first minute" {
+  expect price(city, at(9, 0), at(9, each(0, 10))) == Quote {}
+  expect price(city, at(9, 0), at(9, 11)) == Quote { total: 250, hours: 1 }
+  expect price(city, at(9, 0), at(10, 1)) == Quote { total: 500, hours: 2 }
+}
+
+test "an hour ticket bridges the gap to the evening" {
+  expect price(city, at(17, 30), at(23, 0)) == Quote { total: 850, hours: 1, evenings: 1 }
+}
+
+test "a dearer plan wins if it lasts longer" {
+  // At midnight the evening ticket has cost more than an hour would have, but it runs on to 03:00.
+  tariff = Tariff { ..city, evening: Evening { price: 600, start: at(23, 0), end: at(3, 0) } }
+  expect price(tariff, at(23, 0), at(27, 0)) == Quote { total: 600, evenings: 1 }
+}
+
+test "an hour ticket can run across a whole evening" {
+  tariff = Tariff { ..city, evening: Evening { price: 1, start: at(12, 0), end: at(12, 10) } }
+  expect price(tariff, at(11, 30), at(12, 30)) == Quote { total: 250, hours: 1 }
+  expect price(tariff, at(11, 0), at(13, 10)) == Quote { total: 501, hours: 2, evenings: 1 }
+}
+
+test "an evening that ends when it starts lasts a whole day" {
+  tariff = Tariff { ..city, evening: Evening { price: 600, start: at(7, 0), end: at(7, 0) } }
+  expect price(tariff, at(7, 0), at(31, 0)) == Quote { total: 600, evenings: 1 }
+  expect price(tariff, at(7, 0), at(31, 1)) == Quote { total: 850, hours: 1, evenings: 1 }
+}
+
+test "ties go to fewest tickets, then most days, then most evenings" {
+  expect price(city, at(9, 0), at(15, 0)) == Quote { total: 1500, days: 1 }
+
+  evening = Evening { price: 5, start: at(18, 0), end: at(6, 0) }
+  level = Tariff { hour: 5, evening, day: 5, offset: 0 }
+  expect price(level, at(19, 0), at(20, 0)) == Quote { total: 5, days: 1 }
+  expect price(Tariff { ..level, day: none }, at(19, 0), at(20, 0))
+    == Quote { total: 5, evenings: 1 }
+}
+
+test "a clock set back across midnight doesn't bring yesterday back" {
+  changes: List<Change> = [Change { at: at(24, 30), offset: -60 }]
+  tariff = Tariff { hour: 100, day: 150, offset: 0, changes }
+  expect price(tariff, at(24, 0), at(49, 0)) == Quote { total: 150, days: 1 }
+  expect price(tariff, at(12, 0), at(25, 0)) == Quote { total: 250, hours: 1, days: 1 }
+}
+
+test "a day that the clock skips needs no ticket" {
+  changes: List<Change> = [Change { at: at(36, 0), offset: 720 }]
+  tariff = Tariff { hour: 100, day: 150, offset: -720, changes }
+  expect price(tariff, at(12, 0), at(60, 0)) == Quote { total: 300, days: 2 }
+}

@@ -1,0 +1,23 @@
+// What a car park sells, and at what price.
+import ./clock { Changes, Offset, TimeOfDay, minutes_per_day }
+
+// In the smallest coin.
+pub type Price = Int where 1 <= it <= 1_000_000
+pub type FreeMinutes = Int where 0 <= it <= 1440
+
+pub data Evening { price: Price, start: TimeOfDay, end: TimeOfDay }
+
+// A kind of ticket that's none isn't sold.
+pub data Tariff {
+  hour: Price,
+  evening: Evening? = none,
+  day: Price? = none,
+  free: FreeMinutes = 0,
+  offset: Offset,
+  changes: Changes = [],
+}
+
+// An evening that ends when it starts lasts a whole day (R6).
+pub fn Evening.length(self) -> Int {
+  if @end > @start { @end - @start } else { @end - @start + minutes_per_day }
+}
