@@ -1,3 +1,5 @@
+import ./model
+
 const set_back: Changes = [Change { at: 1000, offset: 60 }]
 const set_forward: Changes = [Change { at: 1000, offset: 180 }]
 
@@ -32,4 +34,11 @@ test "a reading that's skipped is reached at the change" {
 test "a reading that's repeated is reached the first time" {
   expect first_minute_reading(120, set_back, 0, 1119) == 999
   expect first_minute_reading(120, set_back, 0, 1120) == 1060
+}
+
+test "the high reading matches the plain model" (seed: u64) {
+  model.Case { tariff, arrival, departure } = model.random_case(seed, 0)
+  for at, high in model.high_readings(tariff, arrival, departure) {
+    expect high_reading(tariff.offset, tariff.changes, arrival + at) == high
+  }
 }

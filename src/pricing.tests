@@ -1,4 +1,5 @@
 import ./clock { Change }
+import ./model
 import ./tariff { Evening }
 
 const city = Tariff {
@@ -61,4 +62,17 @@ test "a day that the clock skips needs no ticket" {
   changes: List<Change> = [Change { at: at(36, 0), offset: 720 }]
   tariff = Tariff { hour: 100, day: 150, offset: -720, changes }
   expect price(tariff, at(12, 0), at(60, 0)) == Quote { total: 300, days: 2 }
+}
+
+test "the price matches the plain model" (seed: u64) {
+  for nearby in 0..10 {
+    model.Case { tariff, arrival, departure } = model.random_case(seed +% u64(nearby), 0)
+    expect price(tariff, arrival, departure) == model.price(tariff, arrival, departure)
+  }
+}
+
+test "arriving earlier never lowers the total (P4)" (seed: u64, earlier: u8) {
+  model.Case { tariff, arrival, departure } = model.random_case(seed, 0)
+  expect price(tariff, arrival - earlier, departure).total
+    >= price(tariff, arrival, departure).total
 }

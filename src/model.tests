@@ -1,0 +1,130 @@
+// A slow, plain version of the rules, which works a minute at a time, and cases to try it on.
+// It's written from SPEC.md, and calls none of the program's functions.
+import random
+import ./clock { Change }
+import ./pricing { Quote }
+import ./tariff { Evening, Tariff }
+
+pub fn reading(tariff: Tariff, minute: Int) -> Int {
+  var offset: Int = tariff.offset
+  for change in tariff.changes {
+    if change.at <= minute { offset = change.offset }
+  }
+
+  minute + offset
+}
+
+// Returns H(m) for each m in `start..end`. Offsets differ by less than two days.
+pub fn high_readings(tariff: Tariff, start: Int, end: Int) -> List<Int> {
+  var highs = List<Int>(), high = Int.min_value()
+  for minute in start - 2880..end {
+    high = max(high, reading(tariff, minute))
+    if minute >= start { highs.push(high) }
+  }
+
+  highs
+}
+
+// `best[n]` covers the first n minutes. Some ticket covers the last of them, and the other tickets
+// cover all that comes before that one starts.
+pub fn price(tariff: Tariff, arrival: Int, departure: Int) -> Quote {
+  if departure - arrival <= tariff.free { return Quote {} }
+
+  highs = high_readings(tariff, arrival, departure)
+  var best: List<Quote> = [Quote {}], day_start = 0, evening_start = 0
+  for at, high in highs {
+    if at > 0 and day_of(high) != day_of(highs[at - 1]) { day_start = at }
+    if at > 0 and evening_of(tariff, high) != evening_of(tariff, highs[at - 1]) {
+      evening_start = at
+    }
+
+    hourly = best[max(at + 1 - 60, 0)]
+    var choice = Quote { ..hourly, total: hourly.total + tariff.hour, hours: hourly.hours + 1 }
+    if tariff.day is some(day) {
+      rest = best[day_start]
+      choice = better(choice, Quote { ..rest, total: rest.total + day, days: rest.days + 1 })
+    }
+
+    if tariff.evening is some(evening) and evening_of(tariff, high) is not none {
+      rest = best[evening_start]
+      total = rest.total + evening.price
+      choice = better(choice, Quote { ..rest, total, evenings: rest.evenings + 1 })
+    }
+
+    best.push(choice)
+  }
+
+  best[highs.size]
+}
+
+fn day_of(high: Int) -> Int { high.floor_div(1440) }
+
+fn evening_of(tariff: Tariff, high: Int) -> Int? {
+  evening = try tariff.evening
+  length = evening.end - evening.start + if evening.end > evening.start { 0 } else { 1440 }
+  for day in day_of(high) - 1..=day_of(high) {
+    if 1440 * day + evening.start <= high < 1440 * day + evening.start + length { return day }
+  }
+
+  none
+}
+
+fn better(a: Quote, b: Quote) -> Quote {
+  if a.total != b.total {
+    return if a.total < b.total { a } else { b }
+  }
+
+  extra_tickets = a.hours + a.evenings + a.days - b.hours - b.evenings - b.days
+  if extra_tickets != 0 {
+    return if extra_tickets < 0 { a } else { b }
+  }
+
+  if a.days != b.days {
+    return if a.days > b.days { a } else { b }
+  }
+
+  if a.evenings > b.evenings { a } else { b }
+}
+
+pub data Case { tariff: Tariff, arrival: Int, departure: Int }
+
+// Makes a stay of up to four days that begins near `around`, among wild clock changes. Prices are
+// small and times are often round, so that ties and exact fits are common.
+pub fn random_case(seed: u64, around: Int) -> Case {
+  var rng = random.new(seed)
+  step = [1, 1, 20, 60][rng.below(4)]
+  hour = 1 + rng.below(4)
+  evening = Evening {
+    price: 1 + rng.below(hour * [2, 14][rng.below(2)]),
+    start: multiple_below(edit rng, step, 1440),
+    end: multiple_below(edit rng, step, 1440),
+  }
+
+  var changes = List<Change>(), at = around - 1440
+  gap = [120, 1800][rng.below(2)]
+  for _ in 0..rng.below(12) {
+    at += step + multiple_below(edit rng, step, gap)
+    changes.push(Change { at, offset: random_offset(edit rng, step) })
+  }
+
+  tariff = Tariff {
+    hour,
+    evening: if rng.below(5) > 0 { evening } else { none },
+    day: if rng.below(5) > 0 { 1 + rng.below(hour * [2, 28][rng.below(2)]) } else { none },
+    free: [0, 0, 10, 1440][rng.below(4)],
+    offset: random_offset(edit rng, step),
+    changes,
+  }
+
+  arrival = around - 1440 + multiple_below(edit rng, step, 2880)
+  length = multiple_below(edit rng, step, [180, 1440, 5760][rng.below(3)])
+  Case { tariff, arrival, departure: arrival + length }
+}
+
+fn random_offset(edit rng: random.Rng, step: Int) -> Int {
+  multiple_below(edit rng, step, 1680 + step) - 840
+}
+
+fn multiple_below(edit rng: random.Rng, step: Int, limit: Int) -> Int {
+  rng.below(limit / step) * step
+}
