@@ -1,0 +1,59 @@
+// The lines and fields that both inputs are made of. Each parser returns none for a wrong form.
+import time
+import ./clock { Offset, TimeOfDay, minutes_per_day, minutes_per_hour }
+
+const max_number_digits = 9
+const first_year = 2000
+const last_year = 2099
+
+// Returns the first line and what follows it, which is none if the line has no LF. The line comes
+// without its LF, and without one CR just before that.
+pub fn cut_line(bytes: [u8]) -> ([u8], [u8]?) {
+  (line, rest) = bytes.cut('\n')
+  if rest is none { (line, rest) } else { (line.strip_suffix("\r") else line, rest) }
+}
+
+// Returns the line's fields, but no more than `limit` of them. Only a space separates fields.
+pub fn split(line: [u8], limit: Size) -> List<[u8]> {
+  var fields = List<[u8]>()
+  for field in line.split(' ') {
+    if fields.size == limit { break }
+    if not field.is_empty() { fields.push(field) }
+  }
+
+  fields
+}
+
+pub fn parse_number(field: [u8]) -> Int? {
+  if field.size > max_number_digits { return none }
+  field.parse_digits(10)
+}
+
+// Reads `HH:MM`.
+pub fn parse_clock(field: [u8]) -> TimeOfDay? {
+  if field.size != 5 or field[2] != ':' { return none }
+  hours = try field[..2].parse_digits(10)
+  minutes = try field[3..].parse_digits(10)
+  if hours >= 24 or minutes >= minutes_per_hour { return none }
+  hours * minutes_per_hour + minutes
+}
+
+// Reads `Z`, `+HH:MM` or `-HH:MM`.
+pub fn parse_offset(field: [u8]) -> Offset? {
+  match try field.first() {
+    'Z' if field.size == 1 => 0
+    '+' => Offset.of(try parse_clock(field[1..]))
+    '-' => Offset.of(-(try parse_clock(field[1..])))
+    else => none
+  }
+}
+
+// Reads `YYYY-MM-DDTHH:MM` and an offset, and returns the instant (R1).
+pub fn parse_time(field: [u8]) -> Int? {
+  if field.size < 16 or field[10] != 'T' { return none }
+  date = try time.Date.parse(field[..10])
+  if not (first_year <= date.year <= last_year) { return none }
+  time_of_day = try parse_clock(field[11..16])
+  offset = try parse_offset(field[16..])
+  date.day_number() * minutes_per_day + time_of_day - offset
+}
