@@ -1,0 +1,105 @@
+// Reads the text of a tariff file.
+import ./clock { Change, Changes, Offset }
+import ./fields
+import ./tariff { Evening, FreeMinutes, Price, Tariff }
+
+const max_changes = 400
+
+// One more than the longest line has, which is enough to see that there are too many.
+const field_limit = 5
+
+// What can be wrong with a line. Each name is the word in the message.
+pub type Mistake = malformed | missing | range | repeated | order
+
+pub type Invalid = line(Int, Mistake) | no_hour | no_offset
+
+pub fn Invalid.message(self) -> Text {
+  match self {
+    :line(number, mistake) => "tariff {number}: {mistake.name}"
+    :no_hour => "tariff: missing hour"
+    :no_offset => "tariff: missing offset"
+  }
+}
+
+table Keyword | value_count: Int {
+  hour        | 1
+  evening     | 3
+  day         | 1
+  free        | 1
+  offset      | 1
+  change      | 2
+}
+
+// What the lines so far have said.
+type Draft {
+  hour: Price? = none,
+  evening: Evening? = none,
+  day: Price? = none,
+  free: FreeMinutes? = none,
+  offset: Offset? = none,
+  changes: Changes = [],
+}
+
+pub fn parse(text: [u8]) -> Tariff {
+  var draft = Draft {}, unread = text, line_number = 0
+  while not unread.is_empty() {
+    (line, rest) = fields.cut_line(unread)
+    line_number += 1
+    draft.add_line(line) catch mistake { fail Invalid.line(line_number, mistake) }
+    unread = rest else break
+  }
+
+  Tariff {
+    hour: draft.hour else fail Invalid.no_hour,
+    evening: draft.evening,
+    day: draft.day,
+    free: draft.free else 0,
+    offset: draft.offset else fail Invalid.no_offset,
+    changes: draft.changes,
+  }
+}
+
+// The first mistake that applies is reported, so every field's form is checked before any range,
+// and ranges before repeats and order.
+fn Draft.add_line(edit self, line: [u8]) {
+  words = fields.split(line, field_limit)
+  if words.is_empty() or words[0].starts_with("#") { return }
+
+  keyword = well_formed(Keyword.from_name(well_formed(words[0].utf8())))
+  values = words[1..]
+  if values.size < keyword.value_count { fail Mistake.missing }
+  if values.size > keyword.value_count { fail Mistake.malformed }
+
+  match keyword {
+    :hour => set_once(edit @hour, parse_price(values[0]))
+    :day => set_once(edit @day, parse_price(values[0]))
+    :offset => set_once(edit @offset, well_formed(fields.parse_offset(values[0])))
+    :free => {
+      minutes = well_formed(fields.parse_number(values[0]))
+      set_once(edit @free, FreeMinutes.of(minutes) else fail Mistake.range)
+    }
+    :evening => {
+      start = well_formed(fields.parse_clock(values[1]))
+      end = well_formed(fields.parse_clock(values[2]))
+      set_once(edit @evening, Evening { price: parse_price(values[0]), start, end })
+    }
+    :change => {
+      at = well_formed(fields.parse_time(values[0]))
+      offset = well_formed(fields.parse_offset(values[1]))
+      if @changes.size == max_changes { fail Mistake.range }
+      if @changes.last() is some(last) and at <= last.at { fail Mistake.order }
+      @changes.push(Change { at, offset })
+    }
+  }
+}
+
+fn parse_price(field: [u8]) -> Price {
+  Price.of(well_formed(fields.parse_number(field))) else fail Mistake.range
+}
+
+fn well_formed<T>(take parsed: T?) -> T { parsed else fail Mistake.malformed }
+
+fn set_once<T>(edit setting: T?, take value: T) {
+  if setting is not none { fail Mistake.repeated }
+  setting = value
+}

@@ -1,0 +1,71 @@
+fn complaint(text: [u8]) -> Text {
+  _ = parse(text) catch invalid { return invalid.message() }
+  "none"
+}
+
+// Returns the word for a line that follows one good line of each kind.
+fn mistake_in(line: Str) -> Text {
+  good = "hour 1\nevening 1 18:00 06:00\nday 1\nfree 1\noffset Z\nchange 2025-01-01T00:00Z Z\n"
+  complaint(good + line).trim_prefix("tariff 7: ")
+}
+
+test "lines come in any order, among comments and blank lines" {
+  text = "  # caf\u{e9}\r\n   \r\nchange 2000-01-01T01:00+01:00 -02:30\n offset  +01:00 \r\n"
+    + "free 0010\n#x\nday 1000000\n\nevening 600 18:00 06:00\nhour 1"
+  expect parse(text) == Tariff {
+    hour: 1,
+    evening: Evening { price: 600, start: 1080, end: 360 },
+    day: 1_000_000,
+    free: 10,
+    offset: 60,
+    changes: [Change { at: 15_778_080, offset: -150 }],
+  }
+}
+
+test "only the hour and the offset are required" {
+  expect parse("hour 5\noffset Z\n") == Tariff { hour: 5, offset: 0 }
+  expect complaint(each("", "day 5\n", "offset Z\n")) == "tariff: missing hour"
+  expect complaint("hour 5\n") == "tariff: missing offset"
+}
+
+test "the first bad line is reported, counting every line" {
+  expect complaint("\n# note\nday 0\nday\n") == "tariff 3: range"
+}
+
+test "an unknown keyword is malformed, however few fields follow" {
+  expect mistake_in(each("Hour 1", "week", "\t", "\t# note", "hour\t1", "\r")) == "malformed"
+  expect complaint([0xff]) == "tariff 1: malformed"
+}
+
+test "too few fields come before a wrong form" {
+  expect mistake_in(each("hour", "evening x y", "day", "free", "offset", "change x")) == "missing"
+}
+
+test "a wrong form comes before a range" {
+  expect mistake_in(each("hour 0 0", "day 1 # note", "free 1000000000", "offset +14:01"))
+    == "malformed"
+  expect mistake_in(each("evening 0 18:00 24:00", "evening 0 18:00 06:00 x")) == "malformed"
+}
+
+test "a range comes before a repeat" {
+  expect mistake_in(each("hour 0", "day 1000001", "free 1441", "evening 0 18:00 06:00")) == "range"
+  expect mistake_in(each("hour 1", "day 2", "free 1440", "evening 1 00:00 00:00", "offset Z"))
+    == "repeated"
+}
+
+test "changes rise strictly, by instant and not as written" {
+  expect mistake_in(each("change 2025-01-01T00:00Z Z", "change 2025-01-01T00:59+01:00 Z"))
+    == "order"
+  expect mistake_in("change 2024-12-31T23:01-01:00 Z") == "none"
+}
+
+test "the 401st change is out of range, even if it's out of order too" {
+  var text = "hour 1\noffset Z\n"
+  for n in 0..400 {
+    text += "change 2025-01-01T{(n / 60).zero_pad(2)}:{(n % 60).zero_pad(2)}Z Z\n"
+  }
+
+  expect parse(text).changes.size == 400
+  expect complaint(text + "change {each(2024, 2026)}-01-01T00:00Z Z") == "tariff 403: range"
+  expect complaint(text + "change 2026-01-01T00:00Z z") == "tariff 403: malformed"
+}
