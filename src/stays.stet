@@ -1,0 +1,74 @@
+// Answers the lines of standard input, which arrives in chunks that may end anywhere.
+import ./clock { minutes_per_day }
+import ./fields
+import ./pricing
+import ./tariff { Tariff }
+
+const max_stay_minutes = 366 * minutes_per_day
+
+// One more than a stay has, which is enough to see that there are too many.
+const field_limit = 3
+
+// Each name is the word in the message.
+type Refusal = missing | malformed | reversed | toolong
+
+data Stay { arrival: Int, departure: Int } where arrival <= departure
+
+// Whole lines, for standard output and for standard error.
+pub data Output { answers: Text = "", complaints: Text = "" }
+
+pub type Batch {
+  tariff: Tariff,
+  unfinished_line: List<u8> = [],
+  line_number: Int = 0,
+  pub readonly has_refused: Bool = false,
+}
+
+pub fn Batch.new(take tariff: Tariff) -> Batch { Batch { tariff } }
+
+// Answers each line that ends in this chunk.
+pub fn Batch.feed(edit self, chunk: [u8]) -> Output {
+  var output = Output {}
+  input = replace(edit @unfinished_line, []) + chunk
+  var unread = input[..]
+  while fields.cut_line(unread) is (line, some(rest)) {
+    @answer(line, edit output)
+    unread = rest
+  }
+
+  @unfinished_line = unread
+  output
+}
+
+// Answers the last line, if it had no LF.
+pub fn Batch.finish(edit self) -> Output {
+  var output = Output {}
+  line = replace(edit @unfinished_line, [])
+  if not line.is_empty() { @answer(line, edit output) }
+  output
+}
+
+fn Batch.answer(edit self, line: [u8], edit output: Output) {
+  @line_number += 1
+  stay = parse_stay(line) catch refusal {
+    @has_refused = true
+    output.answers.add("-\n")
+    output.complaints.add("stay {@line_number}: {refusal.name}\n")
+    return
+  }
+
+  quote = pricing.price(@tariff, stay.arrival, stay.departure)
+  output.answers.add("{quote.total} {quote.hours} {quote.evenings} {quote.days}\n")
+}
+
+fn parse_stay(line: [u8]) -> Stay {
+  times = fields.split(line, field_limit)
+  if times.size < 2 { fail Refusal.missing }
+  if times.size > 2 { fail Refusal.malformed }
+
+  arrival = fields.parse_time(times[0]) else fail Refusal.malformed
+  departure = fields.parse_time(times[1]) else fail Refusal.malformed
+  if departure < arrival { fail Refusal.reversed }
+  if departure - arrival > max_stay_minutes { fail Refusal.toolong }
+  Stay { arrival, departure }
+}
