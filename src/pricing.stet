@@ -64,16 +64,15 @@ fn minute_reaching(tariff: Tariff, target: Int, now: Int, limit: Int) -> Int {
 
 // Takes plans that last to the start of the stretch, and returns plans that last to its end.
 fn cross(plans: [Plan], stretch: Stretch, hour_price: Price) -> List<Plan> {
-  var kept = List<Plan>()
-  for plan in plans {
-    keep_if_useful(edit kept, with_hours(plan, stretch.end, hour_price))
-  }
+  var longer = List<Plan>()
+  longer.reserve(plans.size + 2)
+  for plan in plans { longer.push(with_hours(plan, stretch.end, hour_price)) }
 
   // A ticket for the whole stretch wastes whatever a plan has left, so only the best needs trying.
   best = best_quote(plans)
-  if stretch.day is some(day) { keep_if_useful(edit kept, bought_after(best, day)) }
-  if stretch.evening is some(evening) { keep_if_useful(edit kept, bought_after(best, evening)) }
-  kept
+  if stretch.day is some(day) { longer.push(bought_after(best, day)) }
+  if stretch.evening is some(evening) { longer.push(bought_after(best, evening)) }
+  useful_plans(longer)
 }
 
 // Adds the fewest hour tickets that make the plan last to `end`.
@@ -95,15 +94,16 @@ fn bought_after(earlier: Quote, later: Plan) -> Plan {
   Plan { quote, until: later.until }
 }
 
-// Adds the plan unless another makes it useless, and drops those that it makes useless.
-fn keep_if_useful(edit plans: List<Plan>, plan: Plan) {
-  if plans.any(other => other.outdoes(plan)) { return }
-  plans.retain(other => not plan.outdoes(other))
-  plans.push(plan)
-}
+// Keeps the plans that are better than all which last as long, and one of any that tie.
+fn useful_plans(take plans: List<Plan>) -> List<Plan> {
+  plans.sort_by(plan => (-plan.until, plan.quote.rank()))
+  var useful = List<Plan>()
+  for plan in plans {
+    if useful.last() is some(last) and last.quote.rank() <= plan.quote.rank() { continue }
+    useful.push(plan)
+  }
 
-fn Plan.outdoes(self, other: Plan) -> Bool {
-  @until >= other.until and @quote.rank() <= other.quote.rank()
+  useful
 }
 
 fn best_quote(plans: [Plan]) -> Quote {

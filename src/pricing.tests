@@ -76,3 +76,10 @@ test "arriving earlier never lowers the total (P4)" (seed: u64, earlier: u8) {
   expect price(tariff, arrival - earlier, departure).total
     >= price(tariff, arrival, departure).total
 }
+
+test "a clock that drifts a minute a day keeps many plans alive, and still matches the model" {
+  changes = List.filled_by(70, n => Change { at: n * 1300, offset: n })
+  evening = Evening { price: 1199, start: at(18, 7), end: at(6, 7) }
+  tariff = Tariff { hour: 100, evening, day: 2401, offset: 0, changes }
+  expect price(tariff, 0, 100_000) == model.price(tariff, 0, 100_000)
+}
