@@ -15,10 +15,7 @@ pub type TimeOfDay = Int where 0 <= it < minutes_per_day
 // From the minute `at`, inclusive, the site's offset is `offset`.
 pub data Change { at: Int, offset: Offset }
 
-pub type Changes = List<Change>
-  where every later in 0..it.size {
-    every earlier in 0..later { it[earlier].at < it[later].at }
-  }
+pub type Changes = List<Change> where every i in 1..it.size { it[i - 1].at < it[i].at }
 
 // Returns the high reading: the greatest reading of any minute at or before `minute`.
 pub fn high_reading(offset: Offset, changes: Changes, minute: Int) -> Int {
