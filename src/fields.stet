@@ -2,6 +2,7 @@
 import time
 import ./clock { Offset, TimeOfDay, minutes_per_day, minutes_per_hour }
 
+pub const max_time_bytes = "YYYY-MM-DDTHH:MM+HH:MM".size
 const max_number_digits = 9
 const first_year = 2000
 const last_year = 2099

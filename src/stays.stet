@@ -36,7 +36,7 @@ pub fn Batch.feed(edit self, chunk: [u8]) -> Output {
     unread = rest
   }
 
-  @unfinished_line = unread
+  @unfinished_line = shortened(unread)
   output
 }
 
@@ -46,6 +46,20 @@ pub fn Batch.finish(edit self) -> Output {
   line = replace(edit @unfinished_line, [])
   if not line.is_empty() { @answer(line, edit output) }
   output
+}
+
+// Returns a few bytes that get the same answer as the start of this line, however it goes on, so
+// that a line of any length takes little memory. A line that has too many fields, or too long a
+// one, still does after its last CR is dropped.
+fn shortened(start: [u8]) -> List<u8> {
+  var short = List<u8>()
+  for at, field in fields.split(start, field_limit + 1) {
+    if at > 0 { short.push(' ') }
+    short.extend(field.first_items(fields.max_time_bytes + 2))
+  }
+
+  if start.ends_with(" ") { short.push(' ') }
+  short
 }
 
 fn Batch.answer(edit self, line: [u8], edit output: Output) {

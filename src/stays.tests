@@ -38,6 +38,18 @@ test "a last line with no LF keeps its CR, and counts even if it's only spaces" 
   expect output_for(hourly, "") == Output {}
 }
 
+test "shortening a line doesn't turn a bad one into a good one" {
+  stay = "2025-01-01T00:00+00:00 2025-01-01T01:01+00:00"
+  line = each("{stay}\rx\n", "{stay}x\r\n", "{stay} \r x\n", "{stay} \r \n")
+  expect output_for(hourly, line, each(1..60)).complaints == "stay 1: malformed\n"
+}
+
+test "a long field is still one field" {
+  field = "x".repeat(100)
+  expect output_for(hourly, "{field}\n{field} \r\n{field} y\n", each(1, 7, 101)).complaints
+    == "stay 1: missing\nstay 2: missing\nstay 3: malformed\n"
+}
+
 table Piece   | text: Str {
   stay        | "2025-01-01T00:00Z 2025-01-01T05:00+01:00"
   stay_and_lf | "2025-01-01T00:00-01:00 2025-01-03T00:00+01:00\n"

@@ -1,0 +1,44 @@
+#!/bin/sh
+# Runs the largest inputs through the built program, $PROGRAM. It runs in an empty folder.
+set -eu
+
+# check EXPECTED ACTUAL
+check() {
+  [ "$1" = "$2" ] || { echo "expected '$1', but got '$2'"; exit 1; }
+}
+
+# Prints each run of equal lines in the file as its count and the line.
+runs_in() { uniq -c "$1" | sed 's/^ *//'; }
+
+# The most changes: the clocks go forward and back twice in each year of the century.
+printf 'hour 1000000\nevening 600 18:00 06:00\nday 1500\noffset Z\n' > tariff
+for year in $(seq 2000 2099); do
+  printf "change $year-%s-01T01:00Z %s\n" 02 +01:00 05 Z 08 +01:00 11 Z >> tariff
+done
+
+# The longest stay, many times. It takes in 366 whole days.
+yes '2096-01-01T00:00Z 2097-01-01T00:00Z' | head -n 5000 | "$PROGRAM" tariff > out
+check '5000 549000 0 0 366' "$(runs_in out)"
+
+# The largest total.
+printf 'hour 1000000\noffset Z\n' > dear
+echo '2096-01-01T00:00Z 2097-01-01T00:00Z' | "$PROGRAM" dear > out
+check '8784000000 8784 0 0' "$(cat out)"
+
+# A million stays, and then one that's refused.
+code=0
+{ yes '2025-01-15T19:00Z 2025-01-16T05:00Z' | head -n 1000000; echo; } |
+  "$PROGRAM" tariff > out 2> err || code=$?
+check "$(printf '1000000 600 0 1 0\n1 -')" "$(runs_in out)"
+check '1 stay 1000001: missing' "$code $(cat err)"
+
+# Lines of 50 MB: a stay with a wide gap in it, and a single field.
+code=0
+{
+  printf 2025-01-15T19:00Z
+  head -c 50000000 /dev/zero | tr '\0' ' '
+  echo 2025-01-16T05:00Z
+  head -c 50000000 /dev/zero
+} | "$PROGRAM" tariff > out 2> err || code=$?
+check "$(printf '600 0 1 0\n-')" "$(cat out)"
+check '1 stay 2: missing' "$code $(cat err)"
