@@ -1,6 +1,7 @@
 // The site's clock: what it reads at each minute, as its offset changes (R3).
 //
 // A minute is an instant, counted from 1970-01-01T00:00Z. A reading is a minute plus an offset.
+part proofs/clock
 
 pub const minutes_per_hour = 60
 pub const minutes_per_day = 1440
@@ -17,27 +18,85 @@ pub data Change { at: Int, offset: Offset }
 
 pub type Changes = List<Change> where every i in 1..it.size { it[i - 1].at < it[i].at }
 
+// The reading at a minute, by the last change at or before it.
+pub spec fn reading(offset: Offset, changes: [Change], minute: Int) -> Int {
+  claim minute - max_offset <= result <= minute + max_offset
+
+  last = changes.last() else return minute + offset
+  if last.at <= minute { return minute + last.offset }
+  reading(offset, changes[..changes.size - 1], minute)
+}
+
+// H in SPEC.md, worked out a minute at a time. Before the first change, readings only rise.
+pub spec fn high(offset: Offset, changes: Changes, minute: Int) -> Int {
+  decreases if changes.is_empty() { 0 } else { max(minute - changes[0].at + 1, 0) }
+  claim reading(offset, changes, minute) <= result <= minute + max_offset
+
+  now = reading(offset, changes, minute)
+  if changes.is_empty() or minute < changes[0].at { return now }
+  max(now, high(offset, changes, minute - 1))
+}
+
 // Returns the high reading: the greatest reading of any minute at or before `minute`.
 pub fn high_reading(offset: Offset, changes: Changes, minute: Int) -> Int {
-  var made = count_made_by(changes, minute)
-  var high = minute + offset_after(offset, changes, made)
-
-  // A reading can only peak just before a change. Those further back can't beat `high` once even
-  // the largest offset wouldn't lift them above it.
-  while made > 0 and changes[made - 1].at + max_offset > high {
-    made -= 1
-    high = max(high, changes[made].at - 1 + offset_after(offset, changes, made))
+  // P3: no minute so far has a greater reading, and one of them has this one.
+  claim every earlier: Int {
+    if earlier <= minute { reading(offset, changes, earlier) <= result }
+  } by {
+    high_never_falls(offset, changes, earlier, minute)
   }
 
-  high
+  claim any earlier: Int {
+    earlier <= minute and reading(offset, changes, earlier) == result
+  }
+
+  claim result == high(offset, changes, minute)
+  claim terminates
+
+  var made = count_made_by(changes, minute)
+  var highest = minute + offset_after(offset, changes, made)
+  spec var peak = minute
+  proof high_between_changes(offset, changes, made, minute)
+
+  // A reading can only peak just before a change. Those further back can't beat `highest` once even
+  // the largest offset wouldn't lift them above it.
+  while made > 0 and changes[made - 1].at + max_offset > highest {
+    invariant 0 <= made <= changes.size and (made == 0 or changes[made - 1].at <= minute)
+    invariant high(offset, changes, minute) == high_after(offset, changes, made, highest)
+    invariant Int.min_value() <= peak <= minute and reading(offset, changes, peak) == highest
+
+    made -= 1
+    last_minute = changes[made].at - 1
+    proof high_between_changes(offset, changes, made, last_minute)
+    highest = max(highest, last_minute + offset_after(offset, changes, made))
+    spec peak = if reading(offset, changes, last_minute) == highest { last_minute } else { peak }
+  }
+
+  highest
 }
 
 // Returns the first minute from `start` on whose reading is at least `target`.
 pub fn first_minute_reading(offset: Offset, changes: Changes, start: Int, target: Int) -> Int {
+  claim start <= result and reading(offset, changes, result) >= target
+  claim every minute in start..result { reading(offset, changes, minute) < target }
+  claim terminates
+
   var made = count_made_by(changes, start), since = start
   loop {
-    minute = max(since, target - offset_after(offset, changes, made))
-    if made == changes.size or minute < changes[made].at { return minute }
+    invariant start <= since and has_made(changes, made, since)
+    invariant every minute in start..since { reading(offset, changes, minute) < target }
+    decreases changes.size - made
+
+    prove every minute: Int {
+      if has_made(changes, made, minute) {
+        reading(offset, changes, minute) == minute + offset_after(offset, changes, made)
+      }
+    } by {
+      reading_between_changes(offset, changes, made, minute)
+    }
+
+    first = max(since, target - offset_after(offset, changes, made))
+    if made == changes.size or first < changes[made].at { return first }
     since = changes[made].at
     made += 1
   }
@@ -45,6 +104,8 @@ pub fn first_minute_reading(offset: Offset, changes: Changes, start: Int, target
 
 // Returns how many of the changes have been made at or before `minute`.
 fn count_made_by(changes: Changes, minute: Int) -> Int {
+  claim has_made(changes, result, minute)
+
   changes.partition_point(change => change.at <= minute)
 }
 
