@@ -1,0 +1,67 @@
+// What each ticket covers and costs, and which set of them wins (R4 to R9).
+//
+// Only claims use these definitions. They follow the words of SPEC.md, and share no code or
+// constant with the search that they judge.
+part proofs/tickets
+
+import ./clock
+import ./tariff { Tariff }
+
+// An hour ticket has its first minute, and the others have a day number.
+pub spec type Ticket = hour(Int) | evening(Int) | day(Int)
+
+// What some tickets cost, and how many there are of each kind.
+pub spec data Tally { total: Int = 0, hours: Int = 0, evenings: Int = 0, days: Int = 0 }
+
+pub spec fn high(tariff: Tariff, minute: Int) -> Int {
+  clock.high(tariff.offset, tariff.changes, minute)
+}
+
+// Is none for a kind that isn't sold.
+pub spec fn price_of(tariff: Tariff, ticket: Ticket) -> Int? {
+  match ticket {
+    :hour(_) => tariff.hour
+    :evening(_) => tariff.evening?.price
+    :day(_) => tariff.day
+  }
+}
+
+pub spec fn covers(tariff: Tariff, ticket: Ticket, minute: Int) -> Bool {
+  match ticket {
+    :hour(first) => first <= minute < first + 60
+    :day(day) => tariff.day is not none and high(tariff, minute).floor_div(1440) == day
+    :evening(day) => {
+      evening = tariff.evening else return false
+      length = evening.end - evening.start + if evening.end > evening.start { 0 } else { 1440 }
+      opens = 1440 * day + evening.start
+      opens <= high(tariff, minute) < opens + length
+    }
+  }
+}
+
+// The tickets are all on sale, and together cover each minute from `arrival` to `departure - 1`.
+pub spec fn covers_stay(tariff: Tariff, tickets: [Ticket], arrival: Int, departure: Int) -> Bool {
+  (every ticket in tickets { price_of(tariff, ticket) is not none })
+    and every minute in arrival..departure {
+      any ticket in tickets { covers(tariff, ticket, minute) }
+    }
+}
+
+pub spec fn tally(tariff: Tariff, tickets: [Ticket]) -> Tally {
+  Tally {
+    total: tickets.sum(ticket => price_of(tariff, ticket) else 0),
+    hours: tickets.count(ticket => ticket is :hour(_)),
+    evenings: tickets.count(ticket => ticket is :evening(_)),
+    days: tickets.count(ticket => ticket is :day(_)),
+  }
+}
+
+// The least total wins, then the fewest tickets, the most day tickets and the most evening ones.
+pub spec fn Tally.is_no_worse_than(self, other: Tally) -> Bool {
+  count = @hours + @evenings + @days
+  other_count = other.hours + other.evenings + other.days
+  if @total != other.total { return @total < other.total }
+  if count != other_count { return count < other_count }
+  if @days != other.days { return @days > other.days }
+  @evenings >= other.evenings
+}
