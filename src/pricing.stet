@@ -3,48 +3,122 @@
 // The stay is cut into stretches, in each of which one day ticket and at most one evening ticket
 // apply, so a day has about three. The search crosses one stretch at a time, and keeps the few
 // plans that could still turn out best: a dearer plan survives only if it lasts longer.
+part proofs/pricing
+
 import ./clock { first_minute_reading, high_reading, minutes_per_day, minutes_per_hour }
 import ./tariff { Price, Tariff }
+import ./tickets { Purchase, Tally, Ticket, covers_stay, high, tally }
 
 // A price, and how many tickets of each kind it's for.
 pub data Quote { total: Int = 0, hours: Int = 0, evenings: Int = 0, days: Int = 0 }
 
+pub spec fn Quote.tally(self) -> Tally {
+  Tally { total: @total, hours: @hours, evenings: @evenings, days: @days }
+}
+
 // Tickets that cover the stay from its arrival up to, but not including, the minute `until`.
 data Plan { quote: Quote, until: Int }
 
-// A stretch lasts up to the minute `end`. `day` and `evening` are the single tickets that cover it.
-data Stretch { end: Int, day: Plan?, evening: Plan? }
+// The minutes from `start` to `end - 1`. `day` and `evening` are single tickets that cover them
+// all.
+data Stretch { start: Int, end: Int, day: Plan?, evening: Plan? }
 
 // Prices the minutes from `arrival` to `departure - 1`.
 pub fn price(tariff: Tariff, arrival: Int, departure: Int) -> Quote {
   require arrival <= departure
+  spec is_free = departure - arrival <= tariff.free
+
+  // P1: the quote is for tickets that cover the stay, and its total is what they cost.
+  claim is_free or any bought: Purchase {
+    covers_stay(tariff, bought.tickets, arrival, departure)
+      and tally(tariff, bought.tickets) == result.tally()
+  }
+
+  claim result.total
+    == result.hours * tariff.hour
+      + result.evenings * (tariff.evening?.price else 0)
+      + result.days * (tariff.day else 0)
+
+  // P1 and R9: no tickets that cover the stay cost less, or win a tie.
+  claim every rival: Purchase {
+    if not is_free and covers_stay(tariff, rival.tickets, arrival, departure) {
+      result.tally().is_no_worse_than(tally(tariff, rival.tickets))
+    }
+  } by {
+    tickets.nothing_beats_best(tariff, rival.tickets, arrival, departure)
+  }
+
+  // P2 and R8: a stay costs nothing just when it's within the free minutes.
+  claim (result.total == 0) == is_free
+  claim if is_free {
+    result == Quote {}
+  } else {
+    result.tally() == tickets.best(tariff, arrival, departure)
+  }
+
+  claim terminates
 
   if departure - arrival <= tariff.free { return Quote {} }
 
+  spec goal = Goal { departure, best: tickets.best(tariff, arrival, departure) }
   var plans: List<Plan> = [Plan { quote: Quote {}, until: arrival }], now = arrival
   while now < departure {
+    invariant lead_to(tariff, plans, now, goal)
+    decreases departure - now
+
     stretch = stretch_from(tariff, now, departure)
-    plans = cross(plans, stretch, tariff.hour)
+    plans = cross(tariff, plans, stretch, proof_only(goal))
     now = stretch.end
+  }
+
+  proof {
+    prove every plan in plans { outcome(tariff, plan, departure) == plan.quote.tally() } by {
+      tickets.nothing_left(tariff, plan.until, departure)
+    }
+
+    best = Purchase { tickets: tickets.best_tickets(tariff, arrival, departure) }
+    tickets.best_can_be_bought(tariff, arrival, departure)
+    tickets.is_a_purchase(tariff, best, arrival, departure)
+    tickets.total_adds_up(tariff, best.tickets)
   }
 
   best_quote(plans)
 }
 
+// P2 and P4: leaving later or arriving earlier never costs less.
+pub proof fn longer_never_costs_less(
+  tariff: Tariff,
+  earlier: Int,
+  arrival: Int,
+  departure: Int,
+  later: Int,
+) {
+  require earlier <= arrival <= departure <= later
+  claim price(tariff, arrival, departure).total <= price(tariff, earlier, later).total
+
+  tickets.part_costs_no_more(tariff, earlier, later, arrival, departure)
+  tickets.part_costs_no_more(tariff, earlier, later, later, later)
+  tickets.nothing_left(tariff, later, later)
+}
+
 // Returns the stretch that begins at `now`. Nothing in it goes past `departure`.
 fn stretch_from(tariff: Tariff, now: Int, departure: Int) -> Stretch {
-  high = high_reading(tariff.offset, tariff.changes, now)
-  var stretch = Stretch { end: departure, day: none, evening: none }
+  proved require now < departure
+  claim result.start == now and is_stretch(tariff, result, departure)
+  claim terminates
+
+  reading = high_reading(tariff.offset, tariff.changes, now)
+  var stretch = Stretch { start: now, end: departure, day: none, evening: none }
 
   if tariff.day is some(total) {
-    next_midnight = (high.floor_div(minutes_per_day) + 1) * minutes_per_day
+    next_midnight = (reading.floor_div(minutes_per_day) + 1) * minutes_per_day
     stretch.end = minute_reaching(tariff, next_midnight, now, departure)
     stretch.day = Plan { quote: Quote { total, days: 1 }, until: stretch.end }
   }
 
   if tariff.evening is some(evening) {
-    last_start = high - (high - evening.start).floor_mod(minutes_per_day)
-    if high < last_start + evening.length() {
+    last_start = reading - (reading - evening.start).floor_mod(minutes_per_day)
+    if reading < last_start + evening.length() {
       until = minute_reaching(tariff, last_start + evening.length(), now, departure)
       stretch.evening = Plan { quote: Quote { total: evening.price, evenings: 1 }, until }
       stretch.end = min(stretch.end, until)
@@ -56,27 +130,52 @@ fn stretch_from(tariff: Tariff, now: Int, departure: Int) -> Stretch {
   stretch
 }
 
-// Returns the minute after `now` at which the site's clock reaches `target`, or `limit` if that
+// Returns the minute after `now` at which the high reading reaches `target`, or `limit` if that
 // comes first.
 fn minute_reaching(tariff: Tariff, target: Int, now: Int, limit: Int) -> Int {
+  proved require now < limit and high(tariff, now) < target
+  claim now < result <= limit and (result == limit or high(tariff, result) >= target)
+  claim every minute in now..result { high(tariff, now) <= high(tariff, minute) < target } by {
+    stays_below(tariff, now, minute, target)
+  }
+
+  claim terminates
+
   min(first_minute_reading(tariff.offset, tariff.changes, now, target), limit)
 }
 
 // Takes plans that last to the start of the stretch, and returns plans that last to its end.
-fn cross(plans: [Plan], stretch: Stretch, hour_price: Price) -> List<Plan> {
+fn cross(tariff: Tariff, plans: [Plan], stretch: Stretch, goal: ProofOnly<Goal>) -> List<Plan> {
+  proved require is_stretch(tariff, stretch, goal.departure)
+  proved require lead_to(tariff, plans, stretch.start, goal)
+  claim lead_to(tariff, result, stretch.end, goal)
+  claim terminates
+
   var longer = List<Plan>()
   longer.reserve(plans.size + 2)
-  for plan in plans { longer.push(with_hours(plan, stretch.end, hour_price)) }
+  for at, plan in plans {
+    invariant longer.size == at
+    invariant every i in 0..at { is_topped_up(plans[i], longer[i], stretch.end, tariff.hour) }
+
+    longer.push(with_hours(plan, stretch.end, tariff.hour))
+  }
 
   // A ticket for the whole stretch wastes whatever a plan has left, so only the best needs trying.
   best = best_quote(plans)
   if stretch.day is some(day) { longer.push(bought_after(best, day)) }
   if stretch.evening is some(evening) { longer.push(bought_after(best, evening)) }
-  useful_plans(longer)
+  proof crossing_keeps_the_goal(tariff, plans, stretch, goal, best, longer)
+
+  spec tried = longer
+  useful = useful_plans(longer)
+  proof pruning_keeps_the_goal(tariff, tried, useful, stretch.end, goal)
+  useful
 }
 
 // Adds the fewest hour tickets that make the plan last to `end`.
 fn with_hours(plan: Plan, end: Int, hour_price: Price) -> Plan {
+  claim is_topped_up(plan, result, end, hour_price)
+
   if plan.until >= end { return plan }
   hours = (end - plan.until).ceil_div(minutes_per_hour)
   until = plan.until + hours * minutes_per_hour
@@ -96,9 +195,19 @@ fn bought_after(earlier: Quote, later: Plan) -> Plan {
 
 // Keeps the plans that are better than all which last as long, and one of any that tie.
 fn useful_plans(take plans: List<Plan>) -> List<Plan> {
+  claim every plan in result { (old plans).has(plan) }
+  claim every plan in old plans {
+    any kept in result { outdoes(kept, plan) }
+  }
+
   plans.sort_by(plan => (-plan.until, plan.quote.rank()))
   var useful = List<Plan>()
-  for plan in plans {
+  for at, plan in plans {
+    invariant every kept in useful { plans[..at].has(kept) }
+    invariant every seen in plans[..at] {
+      any kept in useful { outdoes(kept, seen) }
+    }
+
     if useful.last() is some(last) and last.quote.rank() <= plan.quote.rank() { continue }
     useful.push(plan)
   }
@@ -108,6 +217,7 @@ fn useful_plans(take plans: List<Plan>) -> List<Plan> {
 
 fn best_quote(plans: [Plan]) -> Quote {
   require not plans.is_empty()
+  claim is_best_of(plans, result)
 
   var best = plans[0].quote
   for plan in plans {

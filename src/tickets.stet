@@ -10,6 +10,9 @@ import ./tariff { Tariff }
 // An hour ticket has its first minute, and the others have a day number.
 pub spec type Ticket = hour(Int) | evening(Int) | day(Int)
 
+// Any number of tickets. A claim about every plain List would only cover those that fit in memory.
+pub spec data Purchase { tickets: List<Ticket> }
+
 // What some tickets cost, and how many there are of each kind.
 pub spec data Tally { total: Int = 0, hours: Int = 0, evenings: Int = 0, days: Int = 0 }
 

@@ -133,6 +133,15 @@ pub proof fn best_can_be_bought(tariff: Tariff, start: Int, end: Int) {
   one_more_ticket(tariff, best_tickets(tariff, next, end), first, start, next, end)
 }
 
+// Names a value for the `any`.
+pub proof fn is_a_purchase(tariff: Tariff, purchase: Purchase, start: Int, end: Int) {
+  require covers_stay(tariff, purchase.tickets, start, end)
+  claim any bought: Purchase {
+    covers_stay(tariff, bought.tickets, start, end)
+      and tally(tariff, bought.tickets) == tally(tariff, purchase.tickets)
+  }
+}
+
 proof fn one_more_ticket(
   tariff: Tariff,
   rest: [Ticket],
