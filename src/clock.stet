@@ -55,21 +55,17 @@ pub fn high_reading(offset: Offset, changes: Changes, minute: Int) -> Int {
 
   var made = count_made_by(changes, minute)
   var highest = minute + offset_after(offset, changes, made)
-  spec var peak = minute
   proof high_between_changes(offset, changes, made, minute)
 
   // A reading can only peak just before a change. Those further back can't beat `highest` once even
   // the largest offset wouldn't lift them above it.
   while made > 0 and changes[made - 1].at + max_offset > highest {
-    invariant 0 <= made <= changes.size and (made == 0 or changes[made - 1].at <= minute)
     invariant high(offset, changes, minute) == high_after(offset, changes, made, highest)
-    invariant Int.min_value() <= peak <= minute and reading(offset, changes, peak) == highest
 
     made -= 1
     last_minute = changes[made].at - 1
     proof high_between_changes(offset, changes, made, last_minute)
     highest = max(highest, last_minute + offset_after(offset, changes, made))
-    spec peak = if reading(offset, changes, last_minute) == highest { last_minute } else { peak }
   }
 
   highest

@@ -19,8 +19,7 @@ pub spec fn Quote.tally(self) -> Tally {
 // Tickets that cover the stay from its arrival up to, but not including, the minute `until`.
 data Plan { quote: Quote, until: Int }
 
-// The minutes from `start` to `end - 1`. `day` and `evening` are single tickets that cover them
-// all.
+// The minutes from `start` to `end - 1`, and the day and evening tickets that cover them all.
 data Stretch { start: Int, end: Int, day: Plan?, evening: Plan? }
 
 // Prices the minutes from `arrival` to `departure - 1`.
@@ -72,13 +71,9 @@ pub fn price(tariff: Tariff, arrival: Int, departure: Int) -> Quote {
   }
 
   proof {
-    prove every plan in plans { outcome(tariff, plan, departure) == plan.quote.tally() } by {
-      tickets.nothing_left(tariff, plan.until, departure)
-    }
-
+    prove every plan in plans { outcome(tariff, plan, departure) == plan.quote.tally() }
     best = Purchase { tickets: tickets.best_tickets(tariff, arrival, departure) }
     tickets.best_can_be_bought(tariff, arrival, departure)
-    tickets.is_a_purchase(tariff, best, arrival, departure)
     tickets.total_adds_up(tariff, best.tickets)
   }
 
@@ -96,9 +91,8 @@ pub proof fn longer_never_costs_less(
   require earlier <= arrival <= departure <= later
   claim price(tariff, arrival, departure).total <= price(tariff, earlier, later).total
 
+  // The tickets for the longer stay would cover the shorter one too.
   tickets.part_costs_no_more(tariff, earlier, later, arrival, departure)
-  tickets.part_costs_no_more(tariff, earlier, later, later, later)
-  tickets.nothing_left(tariff, later, later)
 }
 
 // Returns the stretch that begins at `now`. Nothing in it goes past `departure`.
@@ -135,10 +129,7 @@ fn stretch_from(tariff: Tariff, now: Int, departure: Int) -> Stretch {
 fn minute_reaching(tariff: Tariff, target: Int, now: Int, limit: Int) -> Int {
   proved require now < limit and high(tariff, now) < target
   claim now < result <= limit and (result == limit or high(tariff, result) >= target)
-  claim every minute in now..result { high(tariff, now) <= high(tariff, minute) < target } by {
-    stays_below(tariff, now, minute, target)
-  }
-
+  claim every minute in now..result { high(tariff, now) <= high(tariff, minute) < target }
   claim terminates
 
   min(first_minute_reading(tariff.offset, tariff.changes, now, target), limit)
@@ -155,7 +146,6 @@ fn cross(tariff: Tariff, plans: [Plan], stretch: Stretch, goal: ProofOnly<Goal>)
   longer.reserve(plans.size + 2)
   for at, plan in plans {
     invariant longer.size == at
-    invariant every i in 0..at { is_topped_up(plans[i], longer[i], stretch.end, tariff.hour) }
 
     longer.push(with_hours(plan, stretch.end, tariff.hour))
   }

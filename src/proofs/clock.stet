@@ -19,14 +19,6 @@ spec fn high_after(offset: Offset, changes: Changes, made: Int, highest: Int) ->
   }
 }
 
-proof fn changes_rise(changes: Changes, earlier: Int, later: Int) {
-  require 0 <= earlier <= later < changes.size
-  decreases later
-  claim changes[earlier].at <= changes[later].at
-
-  if earlier < later { changes_rise(changes, earlier, later - 1) }
-}
-
 proof fn reading_between_changes(offset: Offset, changes: Changes, made: Int, minute: Int) {
   require has_made(changes, made, minute)
   decreases changes.size
@@ -34,7 +26,6 @@ proof fn reading_between_changes(offset: Offset, changes: Changes, made: Int, mi
     == minute + if made == 0 { offset } else { changes[made - 1].offset }
 
   if made < changes.size {
-    changes_rise(changes, made, changes.size - 1)
     reading_between_changes(offset, changes[..changes.size - 1], made, minute)
   }
 }
@@ -49,7 +40,6 @@ proof fn high_between_changes(offset: Offset, changes: Changes, made: Int, minut
 
   reading_between_changes(offset, changes, made, minute)
   if made > 0 {
-    changes_rise(changes, 0, made - 1)
     if changes[made - 1].at < minute { high_between_changes(offset, changes, made, minute - 1) }
   }
 }

@@ -1,6 +1,6 @@
 // Why the search finds the best tickets. A plan's outcome is its tally if the rest of the stay is
-// covered in the best way. No plan's outcome is ever better than the best, and one's always equals
-// it.
+// covered in the best way. No plan's outcome ever beats the best tally for the whole stay, and
+// there's always a plan whose outcome equals it.
 part of pricing
 
 // The end of the stay, and the best tally for all of it.
@@ -74,30 +74,10 @@ spec fn is_stretch(tariff: Tariff, stretch: Stretch, departure: Int) -> Bool {
     }
 }
 
-proof fn stays_below(tariff: Tariff, now: Int, last: Int, target: Int) {
-  require now <= last and high(tariff, now) < target
-  require every minute in now..last + 1 {
-    clock.reading(tariff.offset, tariff.changes, minute) < target
-  }
-
-  decreases last - now
-  claim high(tariff, now) <= high(tariff, last) < target
-
-  clock.high_never_falls(tariff.offset, tariff.changes, now, last)
-  if now < last { stays_below(tariff, now, last - 1, target) }
-}
-
 proof fn an_hour_first(tariff: Tariff, start: Int, departure: Int) {
   require start < departure
   claim tickets.best_with(tariff, :hour(start), start, departure)
     == hours_tally(1, tariff.hour).plus(tickets.best(tariff, start + 60, departure))
-
-  next = tickets.expiry(tariff, :hour(start), start, departure)
-  prove if start + 60 < next { tickets.covers(tariff, :hour(start), start + 60) }
-  if start + 60 >= departure {
-    tickets.nothing_left(tariff, start + 60, departure)
-    tickets.nothing_left(tariff, departure, departure)
-  }
 }
 
 proof fn hours_are_no_better(tariff: Tariff, start: Int, hours: Int, departure: Int) {
@@ -109,7 +89,6 @@ proof fn hours_are_no_better(tariff: Tariff, start: Int, hours: Int, departure: 
 
   if hours > 0 {
     an_hour_first(tariff, start, departure)
-    tickets.no_choice_is_better(tariff, :hour(start), start, departure)
     hours_are_no_better(tariff, start + 60, hours - 1, departure)
   }
 }
@@ -125,10 +104,6 @@ proof fn an_offer_first(
   require is_offer(tariff, offer, ticket, stretch, departure)
     and stretch.start <= minute < stretch.end
   claim tickets.best_with(tariff, ticket, minute, departure) == outcome(tariff, offer, departure)
-
-  next = tickets.expiry(tariff, ticket, minute, departure)
-  prove if next < offer.until { tickets.covers(tariff, ticket, next) }
-  prove if offer.until < next { tickets.covers(tariff, ticket, offer.until) }
 }
 
 spec fn offer_is_as_good(tariff: Tariff, offer: Plan?, departure: Int, best: Tally) -> Bool {
@@ -149,17 +124,9 @@ proof fn best_way_across(tariff: Tariff, stretch: Stretch, start: Int, hours: In
       .is_no_worse_than(best)
 
   if hours == 0 { return }
-  tickets.best_is_a_choice(tariff, start, departure)
   first = tickets.best_first(tariff, start, departure)
   if first is :hour(_) {
-    an_hour_first(tariff, start, departure)
     best_way_across(tariff, stretch, start + 60, hours - 1, departure)
-  } else {
-    offer = if first is :day(_) { stretch.day } else { stretch.evening }
-    prove is_offer(tariff, offer, first, stretch, departure)
-    if offer is some(plan) {
-      an_offer_first(tariff, plan, first, stretch, start, departure)
-    }
   }
 }
 
@@ -177,12 +144,15 @@ proof fn offers_are_sound(tariff: Tariff, plan: Plan, stretch: Stretch, goal: Go
   claim is_sound(tariff, longer, stretch.end, goal)
 
   tickets.part_costs_no_more(tariff, stretch.start, goal.departure, plan.until, goal.departure)
+
+  // Each offer is one of the choices that `best` weighs at the start of the stretch.
   if stretch.day is some(offer) {
     day = tickets.day_at(tariff, stretch.start)
     an_offer_first(tariff, offer, day, stretch, stretch.start, goal.departure)
     tickets.no_choice_is_better(tariff, day, stretch.start, goal.departure)
   }
 
+  // The same goes for the evening.
   if stretch.evening is some(offer) {
     evening = tickets.evening_at(tariff, stretch.start)
     an_offer_first(tariff, offer, evening, stretch, stretch.start, goal.departure)
@@ -228,7 +198,6 @@ proof fn crossing_keeps_the_goal(
   }
 
   if plans.find_where(plan => reaches(tariff, plan, goal)) is some(at) {
-    prove best.tally().is_no_worse_than(plans[at].quote.tally())
     if plans[at].until < stretch.end {
       best_way_across(
         tariff,
@@ -258,7 +227,6 @@ proof fn pruning_keeps_the_goal(
   if plans.first_where(plan => reaches(tariff, plan, goal)) is some(plan) {
     if useful.first_where(kept => outdoes(kept, plan)) is some(kept) {
       tickets.part_costs_no_more(tariff, plan.until, goal.departure, kept.until, goal.departure)
-      prove reaches(tariff, kept, goal)
     }
   }
 }

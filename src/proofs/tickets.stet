@@ -84,28 +84,9 @@ pub spec fn is_choice(tariff: Tariff, ticket: Ticket, minute: Int) -> Bool {
       or ticket == day_at(tariff, minute))
 }
 
-pub proof fn nothing_left(tariff: Tariff, start: Int, end: Int) {
-  require start >= end
-  claim best(tariff, start, end) == Tally {}
-
-  unfold best(tariff, start, end)
-}
-
-pub proof fn best_is_a_choice(tariff: Tariff, start: Int, end: Int) {
-  require start < end
-  claim is_choice(tariff, best_first(tariff, start, end), start)
-  claim best(tariff, start, end) == best_with(tariff, best_first(tariff, start, end), start, end)
-
-  unfold best(tariff, start, end)
-  unfold best_first(tariff, start, end)
-}
-
 pub proof fn no_choice_is_better(tariff: Tariff, ticket: Ticket, start: Int, end: Int) {
   require start < end and is_choice(tariff, ticket, start)
   claim best(tariff, start, end).is_no_worse_than(best_with(tariff, ticket, start, end))
-
-  unfold best(tariff, start, end)
-  unfold best_first(tariff, start, end)
 }
 
 pub spec fn best_tickets(tariff: Tariff, start: Int, end: Int) -> [Ticket] {
@@ -121,25 +102,12 @@ pub proof fn best_can_be_bought(tariff: Tariff, start: Int, end: Int) {
   claim covers_stay(tariff, best_tickets(tariff, start, end), start, end)
   claim tally(tariff, best_tickets(tariff, start, end)) == best(tariff, start, end)
 
-  if start >= end {
-    nothing_left(tariff, start, end)
-    return
-  }
+  if start >= end { return }
 
   first = best_first(tariff, start, end)
   next = expiry(tariff, first, start, end)
-  best_is_a_choice(tariff, start, end)
   best_can_be_bought(tariff, next, end)
   one_more_ticket(tariff, best_tickets(tariff, next, end), first, start, next, end)
-}
-
-// Names a value for the `any`.
-pub proof fn is_a_purchase(tariff: Tariff, purchase: Purchase, start: Int, end: Int) {
-  require covers_stay(tariff, purchase.tickets, start, end)
-  claim any bought: Purchase {
-    covers_stay(tariff, bought.tickets, start, end)
-      and tally(tariff, bought.tickets) == tally(tariff, purchase.tickets)
-  }
 }
 
 proof fn one_more_ticket(
@@ -154,8 +122,6 @@ proof fn one_more_ticket(
   require every minute in start..next { covers(tariff, first, minute) }
   claim covers_stay(tariff, rest + [first], start, end)
   claim tally(tariff, rest + [first]) == tally_of_one(tariff, first).plus(tally(tariff, rest))
-
-  prove (rest + [first])[rest.size] == first
 }
 
 // A ticket has no gaps, because the high reading never falls.
@@ -167,14 +133,6 @@ proof fn covers_between(tariff: Tariff, ticket: Ticket, first: Int, middle: Int,
   clock.high_never_falls(tariff.offset, tariff.changes, middle, last)
 }
 
-proof fn one_ticket_less(tariff: Tariff, tickets: [Ticket], at: Int, start: Int, end: Int) {
-  require 0 <= at < tickets.size and covers_stay(tariff, tickets, start, end)
-  require every minute in start..end { not covers(tariff, tickets[at], minute) }
-  claim covers_stay(tariff, tickets.without(at), start, end)
-  claim tally(tariff, tickets)
-    == tally_of_one(tariff, tickets[at]).plus(tally(tariff, tickets.without(at)))
-}
-
 // Some ticket covers the first minute. One of the choices costs the same and lasts as long, and
 // the other tickets have to cover the rest.
 pub proof fn nothing_beats_best(tariff: Tariff, tickets: [Ticket], start: Int, end: Int) {
@@ -182,24 +140,17 @@ pub proof fn nothing_beats_best(tariff: Tariff, tickets: [Ticket], start: Int, e
   decreases tickets.size
   claim best(tariff, start, end).is_no_worse_than(tally(tariff, tickets))
 
-  if start >= end {
-    nothing_left(tariff, start, end)
-    total_adds_up(tariff, tickets)
-    return
-  }
+  if start >= end { return }
 
-  prove any ticket in tickets { covers(tariff, ticket, start) }
   if tickets.find_where(ticket => covers(tariff, ticket, start)) is some(at) {
     choice = if tickets[at] is :hour(_) { Ticket.hour(start) } else { tickets[at] }
     next = expiry(tariff, choice, start, end)
-    prove is_choice(tariff, choice, start)
     prove every minute in next..end { not covers(tariff, tickets[at], minute) } by {
       if covers(tariff, tickets[at], minute) {
         covers_between(tariff, tickets[at], start, next, minute)
       }
     }
 
-    one_ticket_less(tariff, tickets, at, next, end)
     nothing_beats_best(tariff, tickets.without(at), next, end)
     no_choice_is_better(tariff, choice, start, end)
   }
