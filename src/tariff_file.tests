@@ -69,3 +69,15 @@ test "the 401st change is out of range, even if it's out of order too" {
   expect complaint(text + "change {each(2024, 2026)}-01-01T00:00Z Z") == "tariff 403: range"
   expect complaint(text + "change 2026-01-01T00:00Z z") == "tariff 403: malformed"
 }
+
+test "a damaged tariff is read, or refused with a message" (position: u8, new_byte: u8?) {
+  var text = concat([
+    "# city\r\nhour 250\nevening 600 18:00 06:00\nday 1500\nfree 10\noffset +01:00\n",
+    "change 2025-03-30T01:00Z +02:00\nchange 2025-10-26T03:00+02:00 -01:00\n",
+  ])
+
+  at = Int(position) % text.size
+  if new_byte is some(byte) { text[at] = byte } else { text.truncate(at) }
+  message = complaint(text)
+  expect message == "none" or message.starts_with("tariff")
+}
