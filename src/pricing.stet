@@ -3,7 +3,7 @@
 // The stay is cut into stretches, in each of which one day ticket and at most one evening ticket
 // apply, so a day has about three. The search crosses one stretch at a time, and keeps the few
 // plans that could still turn out best: a dearer plan survives only if it lasts longer.
-part proofs/pricing
+part proofs/pricing, proofs/pruning
 
 import ./clock { first_minute_reading, high_reading, minutes_per_day, minutes_per_hour }
 import ./tariff { Price, Tariff }
@@ -63,6 +63,7 @@ pub fn price(tariff: Tariff, arrival: Int, departure: Int) -> Quote {
   var plans: List<Plan> = [Plan { quote: Quote {}, until: arrival }], now = arrival
   while now < departure {
     invariant lead_to(tariff, plans, now, goal)
+    invariant every plan in plans { ends_in_reach(tariff, plan, now, departure) }
     decreases departure - now
 
     stretch = stretch_from(tariff, now, departure)
@@ -139,7 +140,13 @@ fn minute_reaching(tariff: Tariff, target: Int, now: Int, limit: Int) -> Int {
 fn cross(tariff: Tariff, plans: [Plan], stretch: Stretch, goal: ProofOnly<Goal>) -> List<Plan> {
   proved require is_stretch(tariff, stretch, goal.departure)
   proved require lead_to(tariff, plans, stretch.start, goal)
+  proved require every plan in plans { ends_in_reach(tariff, plan, stretch.start, goal.departure) }
   claim lead_to(tariff, result, stretch.end, goal)
+  claim every plan in result { ends_in_reach(tariff, plan, stretch.end, goal.departure) }
+
+  // However long the stay, there's at most a plan for each minute of an hour, one for the day
+  // ticket and one for the evening ticket. That's what keeps the search fast.
+  claim result.size <= 62
   claim terminates
 
   var longer = List<Plan>()
@@ -155,10 +162,12 @@ fn cross(tariff: Tariff, plans: [Plan], stretch: Stretch, goal: ProofOnly<Goal>)
   if stretch.day is some(day) { longer.push(bought_after(best, day)) }
   if stretch.evening is some(evening) { longer.push(bought_after(best, evening)) }
   proof crossing_keeps_the_goal(tariff, plans, stretch, goal, best, longer)
+  proof crossing_stays_in_reach(tariff, plans, stretch, goal.departure, best, longer)
 
   spec tried = longer
   useful = useful_plans(longer)
   proof pruning_keeps_the_goal(tariff, tried, useful, stretch.end, goal)
+  proof few_plans_are_left(tariff, useful, stretch.end, goal.departure)
   useful
 }
 
@@ -190,6 +199,9 @@ fn useful_plans(take plans: List<Plan>) -> List<Plan> {
     any kept in result { outdoes(kept, plan) }
   }
 
+  // Nothing is kept that could have been dropped.
+  claim has_no_spare(result)
+
   plans.sort_by(plan => (-plan.until, plan.quote.rank()))
   var useful = List<Plan>()
   for at, plan in plans {
@@ -197,6 +209,8 @@ fn useful_plans(take plans: List<Plan>) -> List<Plan> {
     invariant every seen in plans[..at] {
       any kept in useful { outdoes(kept, seen) }
     }
+
+    invariant has_no_spare(useful)
 
     if useful.last() is some(last) and last.quote.rank() <= plan.quote.rank() { continue }
     useful.push(plan)

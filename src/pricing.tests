@@ -77,9 +77,22 @@ test "arriving earlier never lowers the total (P4)" (seed: u64, earlier: u8) {
     >= price(tariff, arrival, departure).total
 }
 
-test "a clock that drifts a minute a day keeps many plans alive, and still matches the model" {
-  changes = List.filled_by(70, n => Change { at: n * 1300, offset: n })
+// The most awkward tariff that we know. Its clock drifts a minute at each change, and its tickets
+// cost almost the same by the hour, so many plans stay alive.
+fn drifting(change_count: Int) -> Tariff {
+  changes = List.filled_by(change_count, n => Change { at: n * 1300, offset: n })
   evening = Evening { price: 1199, start: at(18, 7), end: at(6, 7) }
-  tariff = Tariff { hour: 100, evening, day: 2401, offset: 0, changes }
-  expect price(tariff, 0, 100_000) == model.price(tariff, 0, 100_000)
+  Tariff { hour: 100, evening, day: 2401, offset: 0, changes }
+}
+
+test "a clock that drifts a minute a day keeps many plans alive, and still matches the model" {
+  expect price(drifting(70), 0, 100_000) == model.price(drifting(70), 0, 100_000)
+}
+
+// test/large.sh times this stay, and expects the same answer.
+test "the longest stay on the most awkward tariff matches the model" {
+  set_time_limit(120s)
+  expected = Quote { total: 878_396, hours: 8736, evenings: 4 }
+  expect price(drifting(400), 0, 527_040) == expected
+  expect model.price(drifting(400), 0, 527_040) == expected
 }

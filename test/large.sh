@@ -20,6 +20,17 @@ done
 yes '2096-01-01T00:00Z 2097-01-01T00:00Z' | head -n 5000 | "$PROGRAM" tariff > out
 check '5000 549000 0 0 366' "$(runs_in out)"
 
+# The longest stay on the most awkward tariff, which is `drifting(400)` in src/pricing.tests. These
+# take about a second, so the limit on processor time only stops a search that's far slower.
+printf 'hour 100\nevening 1199 18:07 06:07\nday 2401\noffset Z\n' > drifting
+for n in $(seq 0 399); do
+  at=$(date -u -d "2025-01-01 00:00 UTC + $((n * 1300)) minutes" +%Y-%m-%dT%H:%MZ)
+  printf 'change %s +%02d:%02d\n' "$at" $((n / 60)) $((n % 60)) >> drifting
+done
+yes '2025-01-01T00:00Z 2026-01-02T00:00Z' | head -n 500 |
+  (ulimit -t 10; "$PROGRAM" drifting) > out
+check '500 878396 8736 4 0' "$(runs_in out)"
+
 # The largest total.
 printf 'hour 1000000\noffset Z\n' > dear
 echo '2096-01-01T00:00Z 2097-01-01T00:00Z' | "$PROGRAM" dear > out
