@@ -7,6 +7,10 @@ pub const minutes_per_hour = 60
 pub const minutes_per_day = 1440
 pub const max_offset = 14 * minutes_per_hour
 
+// Two million years either side of 1970, which leaves room in an Int for any price.
+pub const max_minute = 1 << 40
+pub type Minute = Int where -max_minute <= it <= max_minute
+
 // Minutes ahead of UTC.
 pub type Offset = Int where -max_offset <= it <= max_offset
 
@@ -38,7 +42,7 @@ pub spec fn high(offset: Offset, changes: Changes, minute: Int) -> Int {
 }
 
 // Returns the high reading: the greatest reading of any minute at or before `minute`.
-pub fn high_reading(offset: Offset, changes: Changes, minute: Int) -> Int {
+pub fn high_reading(offset: Offset, changes: Changes, minute: Minute) -> Int {
   // P3: no minute so far has a greater reading, and one of them has this one.
   claim every earlier: Int {
     if earlier <= minute { reading(offset, changes, earlier) <= result }
@@ -51,6 +55,7 @@ pub fn high_reading(offset: Offset, changes: Changes, minute: Int) -> Int {
   }
 
   claim result == high(offset, changes, minute)
+  claim never panics
   claim terminates
 
   var made = count_made_by(changes, minute)
@@ -72,12 +77,13 @@ pub fn high_reading(offset: Offset, changes: Changes, minute: Int) -> Int {
 }
 
 // Returns the first minute from `start` on whose reading is at least `target`.
-pub fn first_minute_reading(offset: Offset, changes: Changes, start: Int, target: Int) -> Int {
+pub fn first_minute_reading(offset: Offset, changes: Changes, start: Minute, target: Int) -> Int {
+  require -2 * max_minute <= target <= 2 * max_minute
   claim start <= result and reading(offset, changes, result) >= target
   claim every minute in start..result { reading(offset, changes, minute) < target }
   claim terminates
 
-  var made = count_made_by(changes, start), since = start
+  var made = count_made_by(changes, start), since: Int = start
   loop {
     invariant start <= since and has_made(changes, made, since)
     invariant every minute in start..since { reading(offset, changes, minute) < target }
@@ -107,5 +113,7 @@ fn count_made_by(changes: Changes, minute: Int) -> Int {
 
 // Returns the site's offset once `made` of the changes have been made.
 fn offset_after(offset: Offset, changes: [Change], made: Int) -> Offset {
+  require 0 <= made <= changes.size
+
   if made == 0 { offset } else { changes[made - 1].offset }
 }

@@ -1,6 +1,6 @@
 // The lines and fields that both inputs are made of. Each parser returns none for a wrong form.
 import time
-import ./clock { Offset, TimeOfDay, minutes_per_day, minutes_per_hour }
+import ./clock { Minute, Offset, TimeOfDay, minutes_per_day, minutes_per_hour }
 
 pub const max_time_bytes = "YYYY-MM-DDTHH:MM+HH:MM".size
 const max_number_digits = 9
@@ -50,7 +50,7 @@ pub fn parse_offset(field: [u8]) -> Offset? {
 }
 
 // Reads `YYYY-MM-DDTHH:MM` and an offset, and returns the instant (R1).
-pub fn parse_time(field: [u8]) -> Int? {
+pub fn parse_time(field: [u8]) -> Minute? {
   if field.size < 16 or field[10] != 'T' { return none }
   date = try time.Date.parse(field[..10])
   if not (first_year <= date.year <= last_year) { return none }

@@ -1,6 +1,8 @@
 // parking TARIFF < STAYS
 //
 // Prices each stay on standard input by the tariff in the named file.
+must only panic explicitly
+
 import io
 import ./stays
 import ./tariff { Tariff }

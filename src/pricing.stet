@@ -5,25 +5,29 @@
 // plans that could still turn out best: a dearer plan survives only if it lasts longer.
 part proofs/pricing, proofs/pruning
 
-import ./clock { first_minute_reading, high_reading, minutes_per_day, minutes_per_hour }
-import ./tariff { Price, Tariff }
+import ./clock { Minute, first_minute_reading, high_reading, minutes_per_day, minutes_per_hour }
+import ./tariff { Price, Tariff, max_price }
 import ./tickets { Purchase, Tally, Ticket, covers_stay, high, tally }
 
+// No plan has more than a ticket for each minute of its stay.
+type Count = Int where 0 <= it <= 2 * clock.max_minute
+type Total = Int where 0 <= it <= 2 * clock.max_minute * max_price
+
 // A price, and how many tickets of each kind it's for.
-pub data Quote { total: Int = 0, hours: Int = 0, evenings: Int = 0, days: Int = 0 }
+pub data Quote { total: Total = 0, hours: Count = 0, evenings: Count = 0, days: Count = 0 }
 
 pub spec fn Quote.tally(self) -> Tally {
   Tally { total: @total, hours: @hours, evenings: @evenings, days: @days }
 }
 
 // Tickets that cover the stay from its arrival up to, but not including, the minute `until`.
-data Plan { quote: Quote, until: Int }
+data Plan { quote: Quote, until: Int } where until >= -clock.max_minute
 
 // The minutes from `start` to `end - 1`, and the day and evening tickets that cover them all.
-data Stretch { start: Int, end: Int, day: Plan?, evening: Plan? }
+data Stretch { start: Minute, end: Minute, day: Plan?, evening: Plan? }
 
 // Prices the minutes from `arrival` to `departure - 1`.
-pub fn price(tariff: Tariff, arrival: Int, departure: Int) -> Quote {
+pub fn price(tariff: Tariff, arrival: Minute, departure: Minute) -> Quote {
   require arrival <= departure
   spec is_free = departure - arrival <= tariff.free
 
@@ -55,15 +59,17 @@ pub fn price(tariff: Tariff, arrival: Int, departure: Int) -> Quote {
     result.tally() == tickets.best(tariff, arrival, departure)
   }
 
+  claim never panics
   claim terminates
 
   if departure - arrival <= tariff.free { return Quote {} }
 
   spec goal = Goal { departure, best: tickets.best(tariff, arrival, departure) }
-  var plans: List<Plan> = [Plan { quote: Quote {}, until: arrival }], now = arrival
+  var plans: List<Plan> = [Plan { quote: Quote {}, until: arrival }], now: Minute = arrival
   while now < departure {
     invariant lead_to(tariff, plans, now, goal)
     invariant every plan in plans { ends_in_reach(tariff, plan, now, departure) }
+    invariant every plan in plans { is_small(plan.quote, now) }
     decreases departure - now
 
     stretch = stretch_from(tariff, now, departure)
@@ -84,10 +90,10 @@ pub fn price(tariff: Tariff, arrival: Int, departure: Int) -> Quote {
 // P2 and P4: leaving later or arriving earlier never costs less.
 pub proof fn longer_never_costs_less(
   tariff: Tariff,
-  earlier: Int,
-  arrival: Int,
-  departure: Int,
-  later: Int,
+  earlier: Minute,
+  arrival: Minute,
+  departure: Minute,
+  later: Minute,
 ) {
   require earlier <= arrival <= departure <= later
   claim price(tariff, arrival, departure).total <= price(tariff, earlier, later).total
@@ -97,7 +103,7 @@ pub proof fn longer_never_costs_less(
 }
 
 // Returns the stretch that begins at `now`. Nothing in it goes past `departure`.
-fn stretch_from(tariff: Tariff, now: Int, departure: Int) -> Stretch {
+fn stretch_from(tariff: Tariff, now: Minute, departure: Minute) -> Stretch {
   proved require now < departure
   claim result.start == now and is_stretch(tariff, result, departure)
   claim terminates
@@ -127,8 +133,8 @@ fn stretch_from(tariff: Tariff, now: Int, departure: Int) -> Stretch {
 
 // Returns the minute after `now` at which the high reading reaches `target`, or `limit` if that
 // comes first.
-fn minute_reaching(tariff: Tariff, target: Int, now: Int, limit: Int) -> Int {
-  proved require now < limit and high(tariff, now) < target
+fn minute_reaching(tariff: Tariff, target: Int, now: Minute, limit: Minute) -> Minute {
+  proved require now < limit and high(tariff, now) < target <= high(tariff, now) + minutes_per_day
   claim now < result <= limit and (result == limit or high(tariff, result) >= target)
   claim every minute in now..result { high(tariff, now) <= high(tariff, minute) < target }
   claim terminates
@@ -141,7 +147,9 @@ fn cross(tariff: Tariff, plans: [Plan], stretch: Stretch, goal: ProofOnly<Goal>)
   proved require is_stretch(tariff, stretch, goal.departure)
   proved require lead_to(tariff, plans, stretch.start, goal)
   proved require every plan in plans { ends_in_reach(tariff, plan, stretch.start, goal.departure) }
+  proved require every plan in plans { is_small(plan.quote, stretch.start) }
   claim lead_to(tariff, result, stretch.end, goal)
+  claim every plan in result { is_small(plan.quote, stretch.end) }
   claim every plan in result { ends_in_reach(tariff, plan, stretch.end, goal.departure) }
 
   // However long the stay, there's at most a plan for each minute of an hour, one for the day
@@ -153,6 +161,7 @@ fn cross(tariff: Tariff, plans: [Plan], stretch: Stretch, goal: ProofOnly<Goal>)
   longer.reserve(plans.size + 2)
   for at, plan in plans {
     invariant longer.size == at
+    invariant every done in longer { is_small(done.quote, stretch.end) }
 
     longer.push(with_hours(plan, stretch.end, tariff.hour))
   }
@@ -172,7 +181,9 @@ fn cross(tariff: Tariff, plans: [Plan], stretch: Stretch, goal: ProofOnly<Goal>)
 }
 
 // Adds the fewest hour tickets that make the plan last to `end`.
-fn with_hours(plan: Plan, end: Int, hour_price: Price) -> Plan {
+fn with_hours(plan: Plan, end: Minute, hour_price: Price) -> Plan {
+  proved require is_small(plan.quote, min(plan.until, end))
+  claim is_small(result.quote, end)
   claim is_topped_up(plan, result, end, hour_price)
 
   if plan.until >= end { return plan }
@@ -182,6 +193,8 @@ fn with_hours(plan: Plan, end: Int, hour_price: Price) -> Plan {
 }
 
 fn bought_after(earlier: Quote, later: Plan) -> Plan {
+  proved require fit_together(earlier, later.quote)
+
   quote = Quote {
     total: earlier.total + later.quote.total,
     hours: earlier.hours + later.quote.hours,

@@ -96,3 +96,9 @@ test "the longest stay on the most awkward tariff matches the model" {
   expect price(drifting(400), 0, 527_040) == expected
   expect model.price(drifting(400), 0, 527_040) == expected
 }
+
+test "the widest stay that can be priced doesn't overflow" {
+  dear = Tariff { hour: 1_000_000, offset: 0 }
+  expect price(dear, -clock.max_minute, clock.max_minute)
+    == Quote { total: 36_650_387_593_000_000, hours: 36_650_387_593 }
+}

@@ -1,5 +1,5 @@
 // Answers the lines of standard input, which arrives in chunks that may end anywhere.
-import ./clock { minutes_per_day }
+import ./clock { Minute, minutes_per_day }
 import ./fields
 import ./pricing
 import ./tariff { Tariff }
@@ -12,7 +12,7 @@ const field_limit = 3
 // Each name is the word in the message.
 type Refusal = missing | malformed | reversed | toolong
 
-data Stay { arrival: Int, departure: Int } where arrival <= departure
+data Stay { arrival: Minute, departure: Minute } where arrival <= departure
 
 // Whole lines, for standard output and for standard error.
 pub data Output { answers: Text = "", complaints: Text = "" }

@@ -1,8 +1,10 @@
 // What a car park sells, and at what price.
 import ./clock { Changes, Offset, TimeOfDay, minutes_per_day }
 
+pub const max_price = 1_000_000
+
 // In the smallest coin.
-pub type Price = Int where 1 <= it <= 1_000_000
+pub type Price = Int where 1 <= it <= max_price
 pub type FreeMinutes = Int where 0 <= it <= 1440
 
 pub data Evening { price: Price, start: TimeOfDay, end: TimeOfDay }

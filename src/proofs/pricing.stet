@@ -6,6 +6,18 @@ part of pricing
 // The end of the stay, and the best tally for all of it.
 spec data Goal { departure: Int, best: Tally }
 
+spec fn Quote.count(self) -> Int { @hours + @evenings + @days }
+
+// The quote has at most a ticket for each Minute before `now`, which is why nothing overflows.
+spec fn is_small(quote: Quote, now: Int) -> Bool {
+  quote.count() <= now + clock.max_minute and quote.total <= quote.count() * max_price
+}
+
+spec fn fit_together(quote: Quote, other: Quote) -> Bool {
+  quote.count() + other.count() <= 2 * clock.max_minute
+    and quote.total + other.total <= 2 * clock.max_minute * max_price
+}
+
 spec fn outcome(tariff: Tariff, plan: Plan, departure: Int) -> Tally {
   plan.quote.tally().plus(tickets.best(tariff, plan.until, departure))
 }
