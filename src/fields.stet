@@ -1,6 +1,9 @@
 // The lines and fields that both inputs are made of. Each parser returns none for a wrong form.
+part proofs/fields
+
 import time
 import ./clock { Minute, Offset, TimeOfDay, minutes_per_day, minutes_per_hour }
+import ./forms
 
 pub const max_time_bytes = "YYYY-MM-DDTHH:MM+HH:MM".size
 const max_number_digits = 9
@@ -10,12 +13,17 @@ const last_year = 2099
 // Returns the first line and what follows it, which is none if the line has no LF. The line comes
 // without its LF, and without one CR just before that.
 pub fn cut_line(bytes: [u8]) -> ([u8], [u8]?) {
+  claim result.1 == bytes.cut('\n').1
+  claim result.0 == if result.1 is none { bytes } else { forms.without_cr(bytes.cut('\n').0) }
+
   (line, rest) = bytes.cut('\n')
   if rest is none { (line, rest) } else { (line.strip_suffix("\r") else line, rest) }
 }
 
 // Returns the line's fields, but no more than `limit` of them. Only a space separates fields.
 pub fn split(line: [u8], limit: Size) -> List<[u8]> {
+  claim result == forms.fields(line)[..min(forms.fields(line).size, limit)]
+
   var fields = List<[u8]>()
   for field in line.split(' ') {
     if fields.size == limit { break }
@@ -26,12 +34,16 @@ pub fn split(line: [u8], limit: Size) -> List<[u8]> {
 }
 
 pub fn parse_number(field: [u8]) -> Int? {
+  claim result == forms.number(field)
+
   if field.size > max_number_digits { return none }
   field.parse_digits(10)
 }
 
 // Reads `HH:MM`.
 pub fn parse_clock(field: [u8]) -> TimeOfDay? {
+  claim result == forms.clock(field)
+
   if field.size != 5 or field[2] != ':' { return none }
   hours = try field[..2].parse_digits(10)
   minutes = try field[3..].parse_digits(10)
@@ -41,6 +53,8 @@ pub fn parse_clock(field: [u8]) -> TimeOfDay? {
 
 // Reads `Z`, `+HH:MM` or `-HH:MM`.
 pub fn parse_offset(field: [u8]) -> Offset? {
+  claim result == forms.offset(field)
+
   match try field.first() {
     'Z' if field.size == 1 => 0
     '+' => Offset.of(try parse_clock(field[1..]))
@@ -49,12 +63,23 @@ pub fn parse_offset(field: [u8]) -> Offset? {
   }
 }
 
+// Reads `YYYY-MM-DD`, and returns the days since 1970-01-01.
+fn parse_date(field: [u8]) -> time.DayNumber? {
+  claim result == forms.date(field)
+
+  date = try time.Date.parse(field)
+  if not (first_year <= date.year <= last_year) { return none }
+  proof calendars_agree(date)
+  date.day_number()
+}
+
 // Reads `YYYY-MM-DDTHH:MM` and an offset, and returns the instant (R1).
 pub fn parse_time(field: [u8]) -> Minute? {
+  claim result == forms.instant(field)
+
   if field.size < 16 or field[10] != 'T' { return none }
-  date = try time.Date.parse(field[..10])
-  if not (first_year <= date.year <= last_year) { return none }
+  day = try parse_date(field[..10])
   time_of_day = try parse_clock(field[11..16])
   offset = try parse_offset(field[16..])
-  date.day_number() * minutes_per_day + time_of_day - offset
+  day * minutes_per_day + time_of_day - offset
 }
