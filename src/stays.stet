@@ -2,6 +2,7 @@
 import ./clock { Minute, minutes_per_day }
 import ./fields
 import ./pricing
+import ./replies { verdict }
 import ./tariff { Tariff }
 
 const max_stay_minutes = 366 * minutes_per_day
@@ -63,6 +64,11 @@ fn shortened(start: [u8]) -> List<u8> {
 }
 
 fn Batch.answer(edit self, line: [u8], edit output: Output) {
+  claim output.answers == old output.answers + replies.answer(@tariff, verdict(line))
+  claim output.complaints == old output.complaints + replies.complaint(@line_number, verdict(line))
+  claim @line_number == old @line_number + 1
+  claim @has_refused == (old @has_refused or verdict(line) is :refused(_))
+
   @line_number += 1
   stay = parse_stay(line) catch refusal {
     @has_refused = true
@@ -76,6 +82,9 @@ fn Batch.answer(edit self, line: [u8], edit output: Output) {
 }
 
 fn parse_stay(line: [u8]) -> Stay {
+  claim if succeeds { verdict(line) == :stay(result.arrival, result.departure) }
+  claim if fails refusal { verdict(line) == :refused(refusal.name) }
+
   times = fields.split(line, field_limit)
   if times.size < 2 { fail Refusal.missing }
   if times.size > 2 { fail Refusal.malformed }

@@ -1,0 +1,50 @@
+// What's printed for the lines of standard input.
+//
+// Only claims use these definitions. They follow the words of SPEC.md, and share no code or
+// constant with the program that they judge.
+import ./forms
+import ./tariff { Tariff }
+import ./tickets { Tally }
+
+// A stay's arrival and departure, or else the word that it's refused with.
+pub spec type Verdict = stay(Int, Int) | refused(List<u8>)
+
+pub spec fn verdict(line: [u8]) -> Verdict {
+  fields = forms.fields(line)
+  if fields.size < 2 { return :refused("missing") }
+  if fields.size > 2 { return :refused("malformed") }
+  arrival = forms.instant(fields[0]) else return :refused("malformed")
+  departure = forms.instant(fields[1]) else return :refused("malformed")
+  if departure < arrival { return :refused("reversed") }
+  if departure - arrival > 527_040 { return :refused("toolong") }
+  :stay(arrival, departure)
+}
+
+// R8 and R9. `pricing.price` claims that its quote is both `best` and the cheapest cover.
+pub spec fn charge(tariff: Tariff, arrival: Int, departure: Int) -> Tally {
+  if departure - arrival <= tariff.free {
+    Tally {}
+  } else {
+    tickets.best(tariff, arrival, departure)
+  }
+}
+
+// The line on standard output.
+pub spec fn answer(tariff: Tariff, judged: Verdict) -> [u8] {
+  :stay(arrival, departure) = judged else return "-\n"
+  tally = charge(tariff, arrival, departure)
+  signed_decimal(tally.total)
+    + " "
+    + signed_decimal(tally.hours)
+    + " "
+    + signed_decimal(tally.evenings)
+    + " "
+    + signed_decimal(tally.days)
+    + "\n"
+}
+
+// The line on standard error, if any.
+pub spec fn complaint(line_number: Int, judged: Verdict) -> [u8] {
+  :refused(word) = judged else return ""
+  "stay " + signed_decimal(line_number) + ": " + word + "\n"
+}
