@@ -1,6 +1,9 @@
 // Answers the lines of standard input, which arrives in chunks that may end anywhere.
+part proofs/shortening
+
 import ./clock { Minute, minutes_per_day }
 import ./fields
+import ./forms
 import ./pricing
 import ./replies { verdict }
 import ./tariff { Tariff }
@@ -53,12 +56,26 @@ pub fn Batch.finish(edit self) -> Output {
 // that a line of any length takes little memory. A line that has too many fields, or too long a
 // one, still does after its last CR is dropped.
 fn shortened(start: [u8]) -> List<u8> {
+  claim every rest: List<u8> { are_judged_alike(result + rest, start + rest) } by {
+    endings_are_judged_alike(result, start, rest)
+  }
+
+  claim resembles(result, start) and (start.has('\n') or not result.has('\n'))
+  claim result.size <= 100
+
+  proof fields_are_made_of_the_line(start)
   var short = List<u8>()
   for at, field in fields.split(start, field_limit + 1) {
+    invariant forms.fields(short).size == at and is_in_field(short) == (at > 0)
+    invariant every i in 0..at { agree(forms.fields(short)[i], forms.fields(start)[i], 24) }
+    invariant short.size <= max(25 * at - 1, 0) and (start.has('\n') or not short.has('\n'))
+
+    proof one_more_field(short, field.first_items(fields.max_time_bytes + 2))
     if at > 0 { short.push(' ') }
     short.extend(field.first_items(fields.max_time_bytes + 2))
   }
 
+  proof one_more_byte(short, ' ')
   if start.ends_with(" ") { short.push(' ') }
   short
 }
