@@ -11,6 +11,28 @@ pub spec fn without_cr(line: [u8]) -> [u8] {
   if line.size > 0 and line[line.size - 1] == '\r' { line[..line.size - 1] } else { line }
 }
 
+// The lines that an LF has ended.
+pub spec fn ended_lines(input: [u8]) -> [[u8]] {
+  decreases input.size
+
+  (line, some(rest)) = input.cut('\n') else return []
+  [without_cr(line)] + ended_lines(rest)
+}
+
+// What follows the last LF.
+pub spec fn unended(input: [u8]) -> [u8] {
+  decreases input.size
+  claim not result.has('\n')
+
+  (_, some(rest)) = input.cut('\n') else return input
+  unended(rest)
+}
+
+// The last line may lack its LF.
+pub spec fn lines(input: [u8]) -> [[u8]] {
+  ended_lines(input) + if unended(input).size > 0 { [unended(input)] } else { [] }
+}
+
 // One to nine decimal digits.
 pub spec fn number(field: [u8]) -> Int? {
   if 1 <= field.size <= 9 and every byte in field { '0' <= byte <= '9' } {

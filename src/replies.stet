@@ -48,3 +48,20 @@ pub spec fn complaint(line_number: Int, judged: Verdict) -> [u8] {
   :refused(word) = judged else return ""
   "stay " + signed_decimal(line_number) + ": " + word + "\n"
 }
+
+pub spec fn verdicts(lines: [[u8]]) -> [Verdict] { lines.map(line => verdict(line)) }
+
+// P5 and R11: an answer for each line, in order, which depends only on that line and the tariff.
+pub spec fn answers(tariff: Tariff, judged: [Verdict]) -> [u8] {
+  judged.flat_map(each => answer(tariff, each))
+}
+
+// The complaints about these lines, when `earlier` lines came before them.
+pub spec fn complaints(earlier: Int, judged: [Verdict]) -> [u8] {
+  decreases judged.size
+
+  last = judged.last() else return ""
+  complaints(earlier, judged[..judged.size - 1]) + complaint(earlier + judged.size, last)
+}
+
+pub spec fn has_refusal(judged: [Verdict]) -> Bool { judged.any(each => each is :refused(_)) }

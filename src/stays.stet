@@ -1,11 +1,11 @@
 // Answers the lines of standard input, which arrives in chunks that may end anywhere.
-part proofs/shortening
+part proofs/shortening, proofs/stays
 
 import ./clock { Minute, minutes_per_day }
 import ./fields
 import ./forms
 import ./pricing
-import ./replies { verdict }
+import ./replies { Verdict, verdict }
 import ./tariff { Tariff }
 
 const max_stay_minutes = 366 * minutes_per_day
@@ -18,25 +18,75 @@ type Refusal = missing | malformed | reversed | toolong
 
 data Stay { arrival: Minute, departure: Minute } where arrival <= departure
 
+// Input of any length. A claim about every plain List would only cover what fits in memory.
+pub spec data Input { bytes: List<u8> }
+
 // Whole lines, for standard output and for standard error.
 pub data Output { answers: Text = "", complaints: Text = "" }
 
+// This is all that has to be added to the output for the `earlier` lines, to make that for `all`.
+pub spec fn Output.completes(self, tariff: Tariff, earlier: [Verdict], all: [Verdict]) -> Bool {
+  replies.answers(tariff, earlier) + @answers == replies.answers(tariff, all)
+    and replies.complaints(0, earlier) + @complaints == replies.complaints(0, all)
+}
+
 pub type Batch {
-  tariff: Tariff,
+  pub readonly tariff: Tariff,
   unfinished_line: List<u8> = [],
   line_number: Int = 0,
   pub readonly has_refused: Bool = false,
 }
 
-pub fn Batch.new(take tariff: Tariff) -> Batch { Batch { tariff } }
+// The batch is as it should be once it has been fed this input, in chunks of any sizes.
+pub spec fn Batch.has_read(self, input: [u8]) -> Bool {
+  opaque
+
+  @line_number == judged_so_far(input).size
+    and @has_refused == replies.has_refusal(judged_so_far(input))
+    and resembles(@unfinished_line, forms.unended(input))
+    and not @unfinished_line.has('\n')
+}
+
+pub spec fn judged_so_far(input: [u8]) -> [Verdict] { replies.verdicts(forms.ended_lines(input)) }
+
+pub fn Batch.new(take tariff: Tariff) -> Batch {
+  claim result.has_read([]) and result.tariff == tariff
+
+  Batch { tariff }
+}
 
 // Answers each line that ends in this chunk.
 pub fn Batch.feed(edit self, chunk: [u8]) -> Output {
+  claim every before: Input {
+    if (old self).has_read(before.bytes) {
+      @has_read(before.bytes + chunk)
+        and result.completes(
+          @tariff,
+          judged_so_far(before.bytes),
+          judged_so_far(before.bytes + chunk),
+        )
+    }
+  } by {
+    chunks_join(before.bytes, old @unfinished_line, chunk, @unfinished_line)
+    outputs_join(@tariff, judged_so_far(before.bytes), judged_so_far(old @unfinished_line + chunk))
+  }
+
+  claim @tariff == old @tariff
+
   var output = Output {}
   input = replace(edit @unfinished_line, []) + chunk
   var unread = input[..]
+  spec var judged: List<Verdict> = []
   while fields.cut_line(unread) is (line, some(rest)) {
+    invariant judged + judged_so_far(unread) == judged_so_far(input)
+    invariant forms.unended(unread) == forms.unended(input)
+    invariant output.answers == replies.answers(@tariff, judged)
+    invariant output.complaints == replies.complaints(old @line_number, judged)
+    invariant @line_number == old @line_number + judged.size
+    invariant @has_refused == (old @has_refused or replies.has_refusal(judged))
+
     @answer(line, edit output)
+    spec judged += [verdict(line)]
     unread = rest
   }
 
@@ -46,6 +96,19 @@ pub fn Batch.feed(edit self, chunk: [u8]) -> Output {
 
 // Answers the last line, if it had no LF.
 pub fn Batch.finish(edit self) -> Output {
+  claim every input: Input {
+    if (old self).has_read(input.bytes) {
+      result.completes(
+        @tariff,
+        judged_so_far(input.bytes),
+        replies.verdicts(forms.lines(input.bytes)),
+      ) and @has_refused == replies.has_refusal(replies.verdicts(forms.lines(input.bytes)))
+    }
+  } by {
+    resembling_lines_are_judged_alike(old @unfinished_line, forms.unended(input.bytes))
+    last_line_joins(@tariff, input.bytes)
+  }
+
   var output = Output {}
   line = replace(edit @unfinished_line, [])
   if not line.is_empty() { @answer(line, edit output) }
