@@ -4,7 +4,9 @@
 must only panic explicitly
 
 import io
-import ./stays
+import ./forms
+import ./replies
+import ./stays { judged_so_far }
 import ./tariff { Tariff }
 import ./tariff_file
 
@@ -34,8 +36,32 @@ fn main() -> u8 {
 fn run() -> u8 {
   // The spec has no options, so even `--help` is a path.
   [path] = Env.args() else fail Failure.usage
-  var batch = stays.Batch(read_tariff("{path}"))
+  answer_stays(read_tariff("{path}"))
+}
+
+// All that has been read from standard input so far.
+spec fn received() -> [u8] {
+  io.read_stdin_chunk.calls.flat_map(call => (call.result else none) else [])
+}
+
+// Standard input was read to its end, and standard output has the answers to its lines and nothing
+// else. The exit code says whether any was refused.
+spec fn has_answered(tariff: Tariff, exit_code: Int) -> Bool {
+  judged = replies.verdicts(forms.lines(received()))
+  (last io.read_stdin_chunk returned none)
+    and io.printed() == replies.answers(tariff, judged)
+    and exit_code == if replies.has_refusal(judged) { 1 } else { 0 }
+}
+
+// Returns the exit code.
+fn answer_stays(tariff: Tariff) -> u8 {
+  claim if succeeds { has_answered(tariff, result) }
+
+  var batch = stays.Batch(tariff)
   while (io.read_stdin_chunk() catch _ { fail Failure.input }) is some(chunk) {
+    invariant batch.tariff == tariff and batch.has_read(received())
+    invariant io.printed() == replies.answers(tariff, judged_so_far(received()))
+
     print(batch.feed(chunk))
   }
 

@@ -2,6 +2,8 @@
 //
 // Only claims use these definitions. They follow the words of SPEC.md, and share no code or
 // constant with the program that they judge.
+part proofs/replies
+
 import ./forms
 import ./tariff { Tariff }
 import ./tickets { Tally }
@@ -65,3 +67,13 @@ pub spec fn complaints(earlier: Int, judged: [Verdict]) -> [u8] {
 }
 
 pub spec fn has_refusal(judged: [Verdict]) -> Bool { judged.any(each => each is :refused(_)) }
+
+// P5, counted in bytes and not by `forms.lines`: no line is lost, or answered twice.
+pub proof fn as_many_answers_as_lines(tariff: Tariff, input: [u8]) {
+  spec lacks_last_lf = input.size > 0 and input[input.size - 1] != '\n'
+  claim answers(tariff, verdicts(forms.lines(input))).count_of('\n')
+    == input.count_of('\n') + if lacks_last_lf { 1 } else { 0 }
+
+  count_lines(input)
+  count_answers(tariff, verdicts(forms.lines(input)))
+}
