@@ -1,7 +1,11 @@
 // Reads the text of a tariff file.
+part proofs/tariff_file
+
 import ./clock { Change, Changes, Offset }
 import ./fields
+import ./forms
 import ./tariff { Evening, FreeMinutes, Price, Tariff }
+import ./tariff_rules as rules { Entry }
 
 const max_changes = 400
 
@@ -41,11 +45,33 @@ type Draft {
 }
 
 pub fn parse(text: [u8]) -> Tariff {
+  spec all = rules.entries(forms.lines(text))
+  claim if succeeds { rules.spells(text, result) }
+
+  // A file is only refused for what SPEC.md says, so a good one is always read.
+  claim if fails invalid {
+    match invalid {
+      :line(number, mistake) => rules.is_first_mistake(all, number, mistake.name)
+      :no_hour => rules.are_good(all) and rules.hours(all).size == 0
+      :no_offset =>
+        rules.are_good(all) and rules.hours(all).size > 0 and rules.offsets(all).size == 0
+    }
+  }
+
   var draft = Draft {}, unread = text, line_number = 0
   while not unread.is_empty() {
+    invariant 0 <= line_number <= all.size
+      and all[line_number..] == rules.entries(forms.lines(unread))
+    invariant rules.are_good(all[..line_number]) and draft.records(all[..line_number])
+
     (line, rest) = fields.cut_line(unread)
     line_number += 1
-    draft.add_line(line) catch mistake { fail Invalid.line(line_number, mistake) }
+    prove line_number <= all.size and all[line_number - 1] == rules.entry(line)
+    prove all[..line_number] == all[..line_number - 1] + [rules.entry(line)]
+    draft.add_line(line, proof_only(all[..line_number - 1])) catch mistake {
+      fail Invalid.line(line_number, mistake)
+    }
+
     unread = rest else break
   }
 
@@ -61,7 +87,15 @@ pub fn parse(text: [u8]) -> Tariff {
 
 // The first mistake that applies is reported, so every field's form is checked before any range,
 // and ranges before repeats and order.
-fn Draft.add_line(edit self, line: [u8]) {
+fn Draft.add_line(edit self, line: [u8], earlier: ProofOnly<List<Entry>>) {
+  proved require @records(earlier)
+  spec entry = rules.entry(line)
+  claim if succeeds {
+    rules.mistake(earlier, entry) is none and @records(earlier + [entry])
+  }
+
+  claim if fails mistake { rules.mistake(earlier, entry) == mistake.name }
+
   words = fields.split(line, field_limit)
   if words.is_empty() or words[0].starts_with("#") { return }
 

@@ -1,0 +1,14 @@
+// Why the tariff that's read is the one in the file.
+part of tariff_file
+
+// The draft has just what these lines say.
+spec fn Draft.records(self, all: [Entry]) -> Bool {
+  rules.hours(all) == (if @hour is some(price) { [:hour(price)] } else { [] })
+    and rules.evenings(all)
+      == (if @evening is some(e) { [:evening(e.price, e.start, e.end)] } else { [] })
+    and rules.days(all) == (if @day is some(price) { [:day(price)] } else { [] })
+    and rules.frees(all) == (if @free is some(minutes) { [:free(minutes)] } else { [] })
+    and rules.offsets(all) == (if @offset is some(offset) { [:offset(offset)] } else { [] })
+    and rules.changes(all) == @changes.map(change => Entry.change(change.at, change.offset))
+    and @changes.size <= 400
+}

@@ -1,0 +1,111 @@
+// What the lines of a tariff file say, and what can be wrong with them.
+//
+// Only claims use these definitions. They follow the words of SPEC.md, and share no code or
+// constant with the reader that they judge.
+import ./forms
+import ./tariff { Tariff }
+
+// What a line says, taken alone.
+pub spec type Entry =
+  | skipped
+  | missing
+  | malformed
+  | hour(Int)
+  | evening(price: Int, start: Int, end: Int)
+  | day(Int)
+  | free(Int)
+  | offset(Int)
+  | change(at: Int, offset: Int)
+
+pub spec fn entry(line: [u8]) -> Entry {
+  opaque
+
+  fields = forms.fields(line)
+  if fields.size == 0 or fields[0].get(0) == '#' { return :skipped }
+  count = field_count(fields[0]) else return :malformed
+  if fields.size < count { return :missing }
+  if fields.size > count { return :malformed }
+  setting(fields) else :malformed
+}
+
+// How many fields a line has, with its keyword.
+pub spec fn field_count(keyword: [u8]) -> Int? {
+  if keyword == "hour" or keyword == "day" or keyword == "free" or keyword == "offset" { return 2 }
+  if keyword == "change" { 3 } else if keyword == "evening" { 4 } else { none }
+}
+
+// Is none if a field has the wrong form.
+pub spec fn setting(fields: [[u8]]) -> Entry? {
+  keyword = try fields.get(0)
+  first = try fields.get(1)
+  if keyword == "hour" { return :hour(try forms.number(first)) }
+  if keyword == "day" { return :day(try forms.number(first)) }
+  if keyword == "free" { return :free(try forms.number(first)) }
+  if keyword == "offset" { return :offset(try forms.offset(first)) }
+
+  second = try fields.get(2)
+  if keyword == "change" {
+    return :change(try forms.instant(first), try forms.offset(second))
+  }
+
+  :evening(try forms.number(first), try forms.clock(second), try forms.clock(try fields.get(3)))
+}
+
+pub spec fn entries(lines: [[u8]]) -> [Entry] { lines.map(line => entry(line)) }
+
+pub spec fn hours(all: [Entry]) -> [Entry] { all.filter(each => each is :hour(_)) }
+pub spec fn evenings(all: [Entry]) -> [Entry] { all.filter(each => each is :evening(_, _, _)) }
+pub spec fn days(all: [Entry]) -> [Entry] { all.filter(each => each is :day(_)) }
+pub spec fn frees(all: [Entry]) -> [Entry] { all.filter(each => each is :free(_)) }
+pub spec fn offsets(all: [Entry]) -> [Entry] { all.filter(each => each is :offset(_)) }
+pub spec fn changes(all: [Entry]) -> [Entry] { all.filter(each => each is :change(_, _)) }
+
+// The word for what's wrong with a line that follows the `earlier` ones, or none if it's good.
+pub spec fn mistake(earlier: [Entry], line: Entry) -> [u8]? {
+  match line {
+    :skipped => none
+    :missing => "missing"
+    :malformed => "malformed"
+    :hour(price) => range_or_repeat(1 <= price <= 1_000_000, hours(earlier))
+    :evening(price, _, _) => range_or_repeat(1 <= price <= 1_000_000, evenings(earlier))
+    :day(price) => range_or_repeat(1 <= price <= 1_000_000, days(earlier))
+    :free(minutes) => range_or_repeat(0 <= minutes <= 1440, frees(earlier))
+    :offset(_) => range_or_repeat(true, offsets(earlier))
+    :change(at, _) => {
+      if changes(earlier).size >= 400 { return "range" }
+      if changes(earlier).last() is some(:change(previous, _)) and at <= previous { return "order" }
+      none
+    }
+  }
+}
+
+pub spec fn range_or_repeat(is_in_range: Bool, earlier: [Entry]) -> [u8]? {
+  if not is_in_range { "range" } else if earlier.size > 0 { "repeated" } else { none }
+}
+
+pub spec fn are_good(all: [Entry]) -> Bool {
+  decreases all.size
+
+  last = all.last() else return true
+  are_good(all[..all.size - 1]) and mistake(all[..all.size - 1], last) is none
+}
+
+// The first bad line has this number, counting from 1, and this word.
+pub spec fn is_first_mistake(all: [Entry], number: Int, word: [u8]) -> Bool {
+  1 <= number <= all.size
+    and are_good(all[..number - 1])
+    and mistake(all[..number - 1], all[number - 1]) == word
+}
+
+// The file has no mistake, and the tariff has just what its lines say.
+pub spec fn spells(text: [u8], tariff: Tariff) -> Bool {
+  all = entries(forms.lines(text))
+  are_good(all)
+    and hours(all) == [:hour(tariff.hour)]
+    and evenings(all)
+      == (if tariff.evening is some(e) { [:evening(e.price, e.start, e.end)] } else { [] })
+    and days(all) == (if tariff.day is some(price) { [:day(price)] } else { [] })
+    and (frees(all) == [:free(tariff.free)] or (frees(all).size == 0 and tariff.free == 0))
+    and offsets(all) == [:offset(tariff.offset)]
+    and changes(all) == tariff.changes.map(change => Entry.change(change.at, change.offset))
+}
