@@ -9,6 +9,7 @@ import ./replies
 import ./stays { judged_so_far }
 import ./tariff { Tariff }
 import ./tariff_file
+import ./tariff_rules { spells }
 
 const max_tariff_bytes = 1_048_576
 
@@ -27,6 +28,17 @@ fn Failure.message(self) -> Text {
 }
 
 fn main() -> u8 {
+  // No stay is read or charged until a tariff with no mistake in it has been read.
+  claim before io.read_stdin_chunk() { read_tariff returned _ }
+  claim before io.write_stdout(_) { read_tariff returned _ }
+
+  // Unless the run fails, every line is answered by that tariff.
+  claim if run failed _ {
+    result == 2
+  } else {
+    any read_tariff(_) returned tariff { has_answered(tariff, result) }
+  }
+
   run() catch failure {
     io.print_error(failure.message())
     2
@@ -34,6 +46,10 @@ fn main() -> u8 {
 }
 
 fn run() -> u8 {
+  claim if succeeds {
+    any read_tariff(_) returned tariff { has_answered(tariff, result) }
+  }
+
   // The spec has no options, so even `--help` is a path.
   [path] = Env.args() else fail Failure.usage
   answer_stays(read_tariff("{path}"))
@@ -56,6 +72,7 @@ spec fn has_answered(tariff: Tariff, exit_code: Int) -> Bool {
 // Returns the exit code.
 fn answer_stays(tariff: Tariff) -> u8 {
   claim if succeeds { has_answered(tariff, result) }
+  claim if fails { io.read_stdin_chunk failed _ or io.write_stdout failed _ }
 
   var batch = stays.Batch(tariff)
   while (io.read_stdin_chunk() catch _ { fail Failure.input }) is some(chunk) {
@@ -70,6 +87,10 @@ fn answer_stays(tariff: Tariff) -> u8 {
 }
 
 fn read_tariff(path: Path) -> Tariff {
+  claim if succeeds {
+    any io.Reader.read_all(_, _) returned text { text.size <= 1_048_576 and spells(text, result) }
+  }
+
   text = (io.reader(path).read_all(max_tariff_bytes)) catch e {
     fail if e.reason is :too_large { Failure.too_large } else { Failure.unreadable }
   }
