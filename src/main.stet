@@ -32,6 +32,11 @@ fn main() -> u8 {
   claim before io.read_stdin_chunk() { read_tariff returned _ }
   claim before io.write_stdout(_) { read_tariff returned _ }
 
+  // No answer depends on the time, on chance or on the environment.
+  claim never uses Clock
+  claim never uses Random
+  claim never uses Env except [Env.args]
+
   // Unless the run fails, every line is answered by that tariff.
   claim if run failed _ {
     result == 2
@@ -73,6 +78,11 @@ spec fn has_answered(tariff: Tariff, exit_code: Int) -> Bool {
 fn answer_stays(tariff: Tariff) -> u8 {
   claim if succeeds { has_answered(tariff, result) }
   claim if fails { io.read_stdin_chunk failed _ or io.write_stdout failed _ }
+
+  // If standard input fails, each whole line has been answered, and a part of one hasn't.
+  claim if fails :input {
+    io.printed() == replies.answers(tariff, judged_so_far(received()))
+  }
 
   var batch = stays.Batch(tariff)
   while (io.read_stdin_chunk() catch _ { fail Failure.input }) is some(chunk) {
