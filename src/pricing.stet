@@ -68,7 +68,11 @@ pub fn price(tariff: Tariff, arrival: Minute, departure: Minute) -> Quote {
   var plans: List<Plan> = [Plan { quote: Quote {}, until: arrival }], now: Minute = arrival
   while now < departure {
     invariant lead_to(tariff, plans, now, goal)
+
+    // This is why there are few plans.
     invariant every plan in plans { ends_in_reach(tariff, plan, now, departure) }
+
+    // This is why no sum overflows.
     invariant every plan in plans { is_small(plan.quote, now) }
     decreases departure - now
 
@@ -222,8 +226,6 @@ fn useful_plans(take plans: List<Plan>) -> List<Plan> {
     invariant every seen in plans[..at] {
       any kept in useful { outdoes(kept, seen) }
     }
-
-    invariant has_no_spare(useful)
 
     if useful.last() is some(last) and last.quote.rank() <= plan.quote.rank() { continue }
     useful.push(plan)

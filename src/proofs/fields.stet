@@ -4,8 +4,5 @@ part of fields
 // In this century, std's calendar is the one in SPEC.md.
 proof fn calendars_agree(date: time.Date) {
   require 2000 <= date.year <= 2099
-  claim time.epoch_day(date) == forms.day_number(date.year, date.month, date.day) by {
-    cases date.month
-    unfold forms.days_before_month(date.year, date.month) 12
-  }
+  claim time.epoch_day(date) == forms.day_number(date.year, date.month, date.day)
 }

@@ -25,11 +25,6 @@ spec fn ends_in_reach(tariff: Tariff, plan: Plan, now: Int, departure: Int) -> B
     or runs_to(tariff, tickets.evening_at(tariff, now), now, plan.until, departure)
 }
 
-proof fn still_in_reach(tariff: Tariff, plan: Plan, now: Int, later: Int, departure: Int) {
-  require ends_in_reach(tariff, plan, now, departure) and now <= later <= plan.until
-  claim ends_in_reach(tariff, plan, later, departure)
-}
-
 proof fn crossing_stays_in_reach(
   tariff: Tariff,
   plans: [Plan],
@@ -47,12 +42,6 @@ proof fn crossing_stays_in_reach(
   }
 
   claim every plan in longer { ends_in_reach(tariff, plan, stretch.end, departure) }
-
-  prove every i in 0..longer.size { ends_in_reach(tariff, longer[i], stretch.end, departure) } by {
-    if i >= plans.size or plans[i].until >= stretch.end {
-      still_in_reach(tariff, longer[i], stretch.start, stretch.end, departure)
-    }
-  }
 }
 
 // Which of the 62 possible endings a plan has.

@@ -6,7 +6,6 @@ proof fn count_lines(input: [u8]) {
   claim forms.ended_lines(input).size == input.count_of('\n')
   claim (forms.unended(input).size > 0) == (input.size > 0 and input[input.size - 1] != '\n')
 
-  cut_is(input, '\n')
   if input.cut('\n') is (_, some(rest)) { count_lines(rest) }
 }
 
@@ -18,6 +17,8 @@ proof fn count_answers(tariff: Tariff, judged: [Verdict]) {
 
   if judged.last() is some(last) {
     count_answers(tariff, judged[..judged.size - 1])
+
+    // None of the four numbers has an LF in it.
     if last is :stay(arrival, departure) {
       tally = charge(tariff, arrival, departure)
       numbers_have_no_lf(tally.total)

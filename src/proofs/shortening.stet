@@ -32,25 +32,17 @@ spec fn resembles(line: [u8], other: [u8]) -> Bool {
 
 proof fn fields_join(left: [u8], right: [u8]) {
   claim forms.fields(left + [' '] + right) == forms.fields(left) + forms.fields(right)
-
-  parts_join(left, ' ', right)
-  filter_join(left.parts(' '), right.parts(' '), part => part.size > 0)
 }
 
 proof fn lone_field(field: [u8]) {
   require not field.has(' ')
   claim forms.fields(field) == if field.size > 0 { [field] } else { [] }
-
-  parts_one(field, ' ')
 }
 
 proof fn one_more_field(line: [u8], field: [u8]) {
   require field.size > 0 and not field.has(' ')
   claim forms.fields(field) == [field]
   claim forms.fields(line + [' '] + field) == forms.fields(line) + [field]
-
-  lone_field(field)
-  fields_join(line, field)
 }
 
 // The fields of a line with one more byte, from those that it has.
@@ -95,7 +87,6 @@ proof fn fields_are_made_of_the_line(line: [u8]) {
 
   if line.last() is some(byte) {
     start = line[..line.size - 1]
-    prove line == start + [byte]
     fields_are_made_of_the_line(start)
     one_more_byte(start, byte)
   }
@@ -118,7 +109,6 @@ proof fn resembles_after(line: [u8], other: [u8], rest: [u8]) {
     start = rest[..rest.size - 1]
     resembles_after(line, other, start)
     resembles_after_byte(line + start, other + start, byte)
-    prove line + rest == line + start + [byte] and other + rest == other + start + [byte]
   }
 }
 
@@ -143,9 +133,7 @@ proof fn fields_without_cr(line: [u8]) {
 
   if line.last() == '\r' {
     start = line[..line.size - 1]
-    prove line == start + ['\r']
     one_more_byte(start, '\r')
-    fields_are_made_of_the_line(start)
   }
 }
 
@@ -156,6 +144,8 @@ proof fn resembling_lines_are_judged_alike(line: [u8], other: [u8]) {
   fields_are_made_of_the_line(line)
   fields_are_made_of_the_line(other)
   same_verdict(line, other)
+
+  // Dropping a CR takes at most one byte, or one field, from each.
   fields_without_cr(line)
   fields_without_cr(other)
   same_verdict(forms.without_cr(line), forms.without_cr(other))

@@ -25,11 +25,6 @@ proof fn resembling_starts(kept: [u8], whole: [u8], chunk: [u8]) {
   endings_are_judged_alike(kept, whole, line)
 }
 
-proof fn resemblance_carries(first: [u8], second: [u8], third: [u8]) {
-  require resembles(first, second) and resembles(second, third)
-  claim resembles(first, third)
-}
-
 proof fn chunks_join(before: [u8], kept: [u8], chunk: [u8], kept_next: [u8]) {
   require resembles(kept, forms.unended(before)) and not kept.has('\n')
   require resembles(kept_next, forms.unended(kept + chunk))
@@ -38,7 +33,6 @@ proof fn chunks_join(before: [u8], kept: [u8], chunk: [u8], kept_next: [u8]) {
 
   lines_join(before, chunk)
   resembling_starts(kept, forms.unended(before), chunk)
-  resemblance_carries(kept_next, forms.unended(kept + chunk), forms.unended(before + chunk))
 }
 
 proof fn outputs_join(tariff: Tariff, earlier: [Verdict], later: [Verdict]) {
@@ -66,8 +60,5 @@ proof fn last_line_joins(tariff: Tariff, input: [u8]) {
       and replies.has_refusal(all) == (replies.has_refusal(earlier) or last is :refused(_))
   }
 
-  if forms.unended(input).size > 0 {
-    prove all == earlier + [last]
-    outputs_join(tariff, earlier, [last])
-  }
+  if forms.unended(input).size > 0 { prove all == earlier + [last] }
 }
