@@ -12,6 +12,7 @@ None.
 6. Each stay gets its own line, in order, whatever the other lines hold and whichever offsets its
    times are written in.
 7. Nobody is charged from a tariff that has a mistake in it.
+8. A good tariff is never turned down, every good stay gets its price, and no input causes a crash.
 
 ## Other rules
 - The argument is always a path. There are no options, so `--help` and `-` name files.

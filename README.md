@@ -25,23 +25,65 @@ A million ordinary stays take under a second. A stay of a year takes about 0.1 m
 tariff that's made to be awkward. Memory doesn't grow with the number or the length of the lines.
 
 ## What's proved
-These hold for every tariff and stay, of the functions `price` and `high_reading`.
+**Prices.** These hold of `price` and `high_reading`, for every tariff, and every stay within two
+million years of 1970. Those are all that the functions accept.
 
 - A stay past the free minutes is charged for tickets that cover every minute of it, and the total
   is what they cost. No other tickets cover it for less (P1), or win the tie-break (R9).
 - Leaving later never costs less (P2), and nor does arriving earlier (P4).
 - A stay costs nothing exactly when it's within the free minutes (P2).
 - The high reading is the greatest reading of any minute so far (P3), so it never runs backwards.
-- Both functions always come to an end.
+- Both functions always return an answer. They can't crash, overflow or loop forever.
+- The search carries at most 62 plans from one stretch of a stay to the next, however long it is.
 
-The proofs judge the code by the definitions in src/tickets.stet, and by `reading` and `high` in
-src/clock.stet. They're about calls that return. That no number overflows and no index is out of
-range is checked at run time, and tested on the largest inputs.
+**The tariff.** Whatever bytes the file holds, up to its size limit:
+
+- They're accepted exactly when they have no mistake, and the tariff is then just what they say.
+- Otherwise the reader finds the first bad line and its word, or the required line that's absent.
+- No stay is read, and nothing goes to standard output, until a good tariff has been read.
+
+**The stays.** Whatever standard input holds, and however it arrives, in a run that ends with 0 or 1:
+
+- Standard output has one line for each line of input, in order, and nothing else. Each depends only
+  on its own line and the tariff (P5).
+- A line is refused with `-` exactly when SPEC.md says so. Otherwise its times become the right
+  instants (R1), and the four numbers are the price and tickets for the stay between them. So the
+  offsets that they're written in don't matter (P6).
+- The exit code is 1 exactly when a stay was refused.
+- The right complaint is made up for each refused line, with its number and word.
+- At most 100 bytes are kept of a line that hasn't ended yet, and that never changes its answer.
+
+Once the tariff is read, a run only fails if a stream does. If standard input fails, the whole lines
+before that have been answered, and a part of one hasn't. The program uses no clock, randomness or
+environment variable.
+
+**Crashes.** No index in this program's code can be out of range, and no number can overflow, apart
+from the two that count lines. Those are checked at run time, and would need 2^63 lines.
+
+### Where the proofs stop
+They judge the code by these definitions, which are written from SPEC.md. That they say what it says
+is only tested, by its examples, so read them beside it.
+
+| File | Defines |
+|-|-|
+| src/forms.stet | lines, fields, numbers, clocks, offsets and times |
+| src/tariff_rules.stet | what a tariff file says, and its mistakes |
+| src/replies.stet | when a stay is refused, and what's printed |
+| src/tickets.stet | what tickets cover and cost, and which win |
+| src/clock.stet | the site's clock, in `reading` and `high` |
+
+They begin with the bytes that std's `io` returns, and end with those that it's given to write. They
+assume std's own claims, and that memory doesn't run out.
 
 ## What's only tested
-- Reading the tariff and the stays, turning times into instants, and printing the answers.
-- Every message and exit code, and that a tariff with a mistake prices nothing.
-- Each input line gets one output line, which doesn't depend on the other lines (P5), or on the
-  offsets that its times are written in (P6).
+- That the file that's read is the one that the argument names, and when a run stops with `usage`,
+  `unreadable` or `too large`.
+- The wording of the messages that go with exit code 2, and that any message or complaint reaches
+  standard error.
+- That each stay is answered as soon as its line arrives.
+- Speed. test/large.sh runs the largest inputs, and fails if a 366-day stay on the awkward tariff
+  takes more than about 20 ms. The other figures above, and memory, were measured by hand.
 
 Prices are also compared with a separate model that works a minute at a time, in src/model.tests.
+The limits in package.stet are enforced at run time, and let the program read no file but the one
+that it's given, and change none.
