@@ -19,3 +19,7 @@ None.
 - A CR at the very end of a last line that has no LF isn't dropped, and belongs to a field.
 - A reader that closes standard output early is a failure to write: `output`, and exit 2.
 - If standard input fails partway through a line, that line isn't priced.
+- A file on standard input is read up to the size that it has when the first stay is read, so what's
+  added later isn't priced. If it's found to have got shorter, that's `input`, and exit 2.
+- A file that's open for writing too, or that has been partly read already, is read like a pipe,
+  until there's no more. So its answers mustn't be added to it, or the run never ends.

@@ -29,7 +29,7 @@ fn Failure.message(self) -> Text {
 
 fn main() -> u8 {
   // No stay is read or charged until a tariff with no mistake in it has been read.
-  claim before io.read_stdin_chunk() { read_tariff returned _ }
+  claim before io.stdin() { read_tariff returned _ }
   claim before io.write_stdout(_) { read_tariff returned _ }
 
   // No answer depends on the time, on chance or on the environment.
@@ -62,14 +62,14 @@ fn run() -> u8 {
 
 // All that has been read from standard input so far.
 spec fn received() -> [u8] {
-  io.read_stdin_chunk.calls.flat_map(call => (call.result else none) else [])
+  io.Reader.next.calls.flat_map(call => (call.result else none) else [])
 }
 
 // Standard input was read to its end, and standard output has the answers to its lines and nothing
 // else. The exit code says whether any was refused.
 spec fn has_answered(tariff: Tariff, exit_code: Int) -> Bool {
   judged = replies.verdicts(forms.lines(received()))
-  (last io.read_stdin_chunk returned none)
+  (last io.Reader.next returned none)
     and io.printed() == replies.answers(tariff, judged)
     and exit_code == if replies.has_refusal(judged) { 1 } else { 0 }
 }
@@ -77,15 +77,17 @@ spec fn has_answered(tariff: Tariff, exit_code: Int) -> Bool {
 // Returns the exit code.
 fn answer_stays(tariff: Tariff) -> u8 {
   claim if succeeds { has_answered(tariff, result) }
-  claim if fails { io.read_stdin_chunk failed _ or io.write_stdout failed _ }
+  claim if fails { io.Reader.next failed _ or io.write_stdout failed _ }
 
   // If standard input fails, each whole line has been answered, and a part of one hasn't.
   claim if fails :input {
     io.printed() == replies.answers(tariff, judged_so_far(received()))
   }
 
-  var batch = stays.Batch(tariff)
-  while (io.read_stdin_chunk() catch _ { fail Failure.input }) is some(chunk) {
+  // A Reader stops at the size that a file has now, so the answers can't become more input. It
+  // fails if the file is cut short.
+  var input = io.stdin(), batch = stays.Batch(tariff)
+  while (input.next() catch _ { fail Failure.input }) is some(chunk) {
     invariant batch.tariff == tariff and batch.has_read(received())
     invariant io.printed() == replies.answers(tariff, judged_so_far(received()))
 
