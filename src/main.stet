@@ -32,6 +32,15 @@ fn main() -> u8 {
   claim before io.stdin() { read_tariff returned _ }
   claim before io.write_stdout(_) { read_tariff returned _ }
 
+  // The other claims only see these calls, so nothing reads or prints in any other way.
+  claim never uses Stdin except [io.stdin, io.Reader.next, io.Reader.read_all]
+  claim never uses Stdout except [io.write_stdout]
+  claim never uses Console except [io.write_stdout]
+  claim never uses files except [read_tariff, io.Reader.next]
+
+  // A second Reader would miss what the first had buffered.
+  claim io.stdin.calls.size <= 1
+
   // No answer depends on the time, on chance or on the environment.
   claim never uses Clock
   claim never uses Random
