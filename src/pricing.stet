@@ -69,7 +69,8 @@ pub fn price(tariff: Tariff, arrival: Minute, departure: Minute) -> Quote {
   while now < departure {
     invariant lead_to(tariff, plans, now, goal)
 
-    // This is why there are few plans.
+    // There are few plans, because each one ends within reach.
+    invariant plans.size <= 62
     invariant every plan in plans { ends_in_reach(tariff, plan, now, departure) }
 
     // This is why no sum overflows.

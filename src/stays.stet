@@ -36,6 +36,7 @@ pub type Batch {
   line_number: Int = 0,
   pub readonly has_refused: Bool = false,
 }
+  claim @unfinished_line.size <= 100  // However long the line is.
 
 // The batch is as it should be once it has been fed this input, in chunks of any sizes.
 pub spec fn Batch.has_read(self, input: [u8]) -> Bool {
