@@ -64,6 +64,17 @@ fn run() -> u8 {
     any read_tariff(_) returned tariff { has_answered(tariff, result) }
   }
 
+  claim before read_tariff(_) {
+    any Env.args() returned args { args.size == 1 }
+  }
+
+  // Only the arguments, the tariff or a stream can stop a run.
+  claim if fails failure {
+    (failure is :usage and any Env.args() returned args { args.size != 1 })
+      or (any read_tariff(_) failed cause { cause == failure })
+      or any answer_stays(_) failed cause { cause == failure }
+  }
+
   // The spec has no options, so even `--help` is a path.
   [path] = Env.args() else fail Failure.usage
   answer_stays(read_tariff("{path}"))
@@ -86,7 +97,11 @@ spec fn has_answered(tariff: Tariff, exit_code: Int) -> Bool {
 // Returns the exit code.
 fn answer_stays(tariff: Tariff) -> u8 {
   claim if succeeds { has_answered(tariff, result) }
-  claim if fails { io.Reader.next failed _ or io.write_stdout failed _ }
+
+  // It only fails if a stream does, and says which.
+  claim if fails { fails :input or fails :output }
+  claim (fails :input) == (io.Reader.next failed _)
+  claim (fails :output) == (io.write_stdout failed _)
 
   // If standard input fails, each whole line has been answered, and a part of one hasn't.
   claim if fails :input {
@@ -107,9 +122,28 @@ fn answer_stays(tariff: Tariff) -> u8 {
   if batch.has_refused { 1 } else { 0 }
 }
 
+// The tariff file couldn't be opened or read, and its size was or wasn't the reason.
+spec fn has_read_failed(is_too_large: Bool) -> Bool {
+  (any io.reader(_) failed e { (e.reason is :too_large) == is_too_large })
+    or any io.Reader.read_all(_, _) failed e { (e.reason is :too_large) == is_too_large }
+}
+
 fn read_tariff(path: Path) -> Tariff {
   claim if succeeds {
     any io.Reader.read_all(_, _) returned text { text.size <= 1_048_576 and spells(text, result) }
+  }
+
+  // The file is read up to the limit in SPEC.md, and is only turned down for one of its reasons.
+  claim before io.reader(opened) { opened == path }
+  claim before io.Reader.read_all(_, limit) { limit == 1_048_576 }
+  claim before tariff_file.parse(text) { io.Reader.read_all returned text }
+  claim if fails failure {
+    match failure {
+      :too_large => has_read_failed(is_too_large: true)
+      :unreadable => has_read_failed(is_too_large: false)
+      :invalid(invalid) => any tariff_file.parse(_) failed found { found == invalid }
+      else => false
+    }
   }
 
   text = (io.reader(path).read_all(max_tariff_bytes)) catch e {
