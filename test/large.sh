@@ -43,6 +43,12 @@ code=0
 check "$(printf '1000000 600 0 1 0\n1 -')" "$(runs_in out)"
 check '1 stay 1000001: missing' "$code $(cat err)"
 
+# A million refused stays each get their complaint, in order.
+code=0
+yes x | head -n 1000000 | "$PROGRAM" tariff > out 2> err || code=$?
+check '1 1000000 -' "$code $(runs_in out)"
+seq 1000000 | sed 's/.*/stay &: missing/' | cmp - err
+
 # Lines of 50 MB: a stay with a wide gap in it, and a single field.
 code=0
 {
