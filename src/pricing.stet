@@ -69,8 +69,10 @@ pub fn price(tariff: Tariff, arrival: Minute, departure: Minute) -> Quote {
   while now < departure {
     invariant lead_to(tariff, plans, now, goal)
 
-    // There are few plans, because each one ends within reach.
+    // README.md promises this limit.
     invariant plans.size <= 62
+
+    // This is why there are few plans.
     invariant every plan in plans { ends_in_reach(tariff, plan, now, departure) }
 
     // This is why no sum overflows.

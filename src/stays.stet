@@ -139,7 +139,6 @@ fn shortened(start: [u8]) -> List<u8> {
     short.extend(field.first_items(fields.max_time_bytes + 2))
   }
 
-  proof one_more_byte(short, ' ')
   if start.ends_with(" ") { short.push(' ') }
   short
 }

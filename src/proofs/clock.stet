@@ -38,7 +38,6 @@ proof fn high_between_changes(offset: Offset, changes: Changes, made: Int, minut
   claim high(offset, changes, minute)
     == high_after(offset, changes, made, reading(offset, changes, minute))
 
-  reading_between_changes(offset, changes, made, minute)
   if made > 0 {
     if changes[made - 1].at < minute { high_between_changes(offset, changes, made, minute - 1) }
   }
@@ -54,7 +53,6 @@ pub proof fn high_never_falls(offset: Offset, changes: Changes, earlier: Int, la
     high_never_falls(offset, changes, earlier, later - 1)
     if changes.is_empty() or later < changes[0].at {
       reading_between_changes(offset, changes, 0, later - 1)
-      reading_between_changes(offset, changes, 0, later)
     }
   }
 }
