@@ -53,12 +53,15 @@ million years of 1970. Those are all that the functions accept.
 - The right complaint is made up for each refused line, with its number and word.
 - At most 100 bytes are kept of a line that hasn't ended yet, and that never changes its answer.
 
-Once the tariff is read, a run only fails if a stream does. If standard input fails, the whole lines
-before that have been answered, and a part of one hasn't. The program uses no clock, randomness or
-environment variable.
+**Stopping early.** A run only stops with exit code 2 for a reason that SPEC.md gives: the wrong
+number of arguments, a tariff that's unreadable, too large or bad, or a stream that fails. If
+standard input fails, the whole lines before that have been answered, and a part of one hasn't.
+
+The program uses no clock, randomness or environment variable.
 
 **Crashes.** No index in this program's code can be out of range, and no number can overflow, apart
-from the two that count lines. Those are checked at run time, and would need 2^63 lines.
+from the two that count lines. Those are checked at run time, and would need 2^63 lines. Outside
+the two pricing functions, it's only tested that nothing else crashes or loops forever.
 
 ### Where the proofs stop
 They judge the code by these definitions, which are written from SPEC.md. That they say what it says
@@ -76,10 +79,10 @@ They begin with the bytes that std's `io` returns, and end with those that it's 
 assume std's own claims, and that memory doesn't run out.
 
 ## What's only tested
-- That the file that's read is the one that the argument names, and when a run stops with `usage`,
-  `unreadable` or `too large`.
-- The wording of the messages that go with exit code 2, and that any message or complaint reaches
-  standard error.
+- That the file that's read is the one that the argument names.
+- What happens when a file of stays grows or is cut short during a run (see NOTES.md).
+- The wording of the messages that go with exit code 2, and that standard error gets each
+  message and complaint, and nothing else.
 - That each stay is answered as soon as its line arrives.
 - Speed. test/large.sh runs the largest inputs, and fails if a 366-day stay on the awkward tariff
   takes more than about 20 ms. The other figures above, and memory, were measured by hand.
