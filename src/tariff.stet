@@ -1,4 +1,5 @@
 // What a car park sells, and at what price.
+import ./calendar { Calendar }
 import ./clock { Changes, Offset, TimeOfDay, minutes_per_day }
 
 pub const max_price = 1_000_000
@@ -9,7 +10,8 @@ pub type FreeMinutes = Int where 0 <= it <= 1440
 
 pub data Evening { price: Price, start: TimeOfDay, end: TimeOfDay }
 
-// A kind of ticket that's none isn't sold.
+// The prices are those of the plain lines, which the calendar outranks. A ticket with no price
+// isn't sold, and nor is any evening ticket if `evening` is none.
 pub data Tariff {
   hour: Price,
   evening: Evening? = none,
@@ -17,6 +19,7 @@ pub data Tariff {
   free: FreeMinutes = 0,
   offset: Offset,
   changes: Changes = [],
+  calendar: Calendar = Calendar(),
 }
 
 // An evening that ends when it starts lasts a whole day (R6).
