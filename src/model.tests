@@ -1,6 +1,7 @@
 // A slow, plain version of the rules, which works a minute at a time, and cases to try it on.
 // It's written from SPEC.md, and calls none of the program's functions.
 import random
+import ./calendar { Calendar, Days, Form, Kind, Slot }
 import ./clock { Change }
 import ./pricing { Quote }
 import ./tariff { Evening, Tariff }
@@ -25,6 +26,22 @@ pub fn high_readings(tariff: Tariff, start: Int, end: Int) -> List<Int> {
   highs
 }
 
+// Each line that applies overrules those of lower rank. 1970-01-01 was a Thursday.
+pub fn price_on(tariff: Tariff, kind: Kind, day: Int) -> Int? {
+  var found: Int? = match kind {
+    :hour => tariff.hour
+    :evening => tariff.evening?.price
+    :day => tariff.day
+  }
+
+  weekday = [3, 4, 5, 6, 0, 1, 2][day.floor_mod(7)]
+  for (form, number) in [(Form.weekdays, weekday), (Form.span, day), (Form.date, day)] {
+    if tariff.calendar.prices.get(Slot { kind, form, number }) is some(set) { found = set }
+  }
+
+  found
+}
+
 // `best[n]` covers the first n minutes. Some ticket covers the last of them, and the other tickets
 // cover all that comes before that one starts.
 pub fn price(tariff: Tariff, arrival: Int, departure: Int) -> Quote {
@@ -40,14 +57,14 @@ pub fn price(tariff: Tariff, arrival: Int, departure: Int) -> Quote {
 
     hourly = best[max(at + 1 - 60, 0)]
     var choice = Quote { ..hourly, total: hourly.total + tariff.hour, hours: hourly.hours + 1 }
-    if tariff.day is some(day) {
+    if price_on(tariff, :day, day_of(high)) is some(day) {
       rest = best[day_start]
       choice = better(choice, Quote { ..rest, total: rest.total + day, days: rest.days + 1 })
     }
 
-    if tariff.evening is some(evening) and evening_of(tariff, high) is not none {
+    if evening_of(tariff, high) is some(day) and price_on(tariff, :evening, day) is some(evening) {
       rest = best[evening_start]
-      total = rest.total + evening.price
+      total = rest.total + evening
       choice = better(choice, Quote { ..rest, total, evenings: rest.evenings + 1 })
     }
 
@@ -119,6 +136,26 @@ pub fn random_case(seed: u64, around: Int) -> Case {
   arrival = around - 1440 + multiple_below(edit rng, step, 2880)
   length = multiple_below(edit rng, step, [180, 1440, 5760][rng.below(3)])
   Case { tariff, arrival, departure: arrival + length }
+}
+
+// The same, with other prices on some of the days around the stay.
+pub fn random_calendar_case(seed: u64, around: Int) -> Case {
+  var case = random_case(seed, around), rng = random.new(~seed), calendar = Calendar()
+  for _ in 0..rng.below(25) {
+    kind = [Kind.evening, Kind.day][rng.below(2)]
+    form = Form.all[rng.below(3)]
+    number = if form is :weekdays { rng.below(7) } else { day_of(around) - 2 + rng.below(8) }
+    calendar.set(kind, Days { form, numbers: [number] }, random_price(edit rng, kind))
+  }
+
+  case.tariff.calendar = calendar
+  case
+}
+
+fn random_price(edit rng: random.Rng, kind: Kind) -> Int? {
+  if rng.below(5) == 0 { return none }
+  if kind is :day and rng.below(4) == 0 { return 0 }
+  1 + rng.below([8, 70][rng.below(2)])
 }
 
 fn random_offset(edit rng: random.Rng, step: Int) -> Int {

@@ -37,10 +37,12 @@ pub fn price(tariff: Tariff, arrival: Minute, departure: Minute) -> Quote {
       and tally(tariff, bought.tickets) == result.tally()
   }
 
-  claim result.total
-    == result.hours * tariff.hour
-      + result.evenings * (tariff.evening?.price else 0)
-      + result.days * (tariff.day else 0)
+  claim if tariff.calendar.is_empty() {
+    result.total
+      == result.hours * tariff.hour
+        + result.evenings * (tariff.evening?.price else 0)
+        + result.days * (tariff.day else 0)
+  }
 
   // P1 and R9: no tickets that cover the stay cost less, or win a tie.
   claim every rival: Purchase {
@@ -51,8 +53,9 @@ pub fn price(tariff: Tariff, arrival: Minute, departure: Minute) -> Quote {
     tickets.nothing_beats_best(tariff, rival.tickets, arrival, departure)
   }
 
-  // P2 and R8: a stay costs nothing just when it's within the free minutes.
-  claim (result.total == 0) == is_free
+  // P2 and R8: a stay costs nothing just when it's within the free minutes, or all in free days.
+  claim (result.total == 0)
+    == (is_free or every minute in arrival..departure { tickets.is_in_free_day(tariff, minute) })
   claim if is_free {
     result == Quote {}
   } else {
@@ -118,17 +121,24 @@ fn stretch_from(tariff: Tariff, now: Minute, departure: Minute) -> Stretch {
   reading = high_reading(tariff.offset, tariff.changes, now)
   var stretch = Stretch { start: now, end: departure, day: none, evening: none }
 
-  if tariff.day is some(total) {
-    next_midnight = (reading.floor_div(minutes_per_day) + 1) * minutes_per_day
-    stretch.end = minute_reaching(tariff, next_midnight, now, departure)
+  // Without day tickets or a calendar, nothing changes at midnight.
+  today = reading.floor_div(minutes_per_day)
+  if tariff.day is not none or not tariff.calendar.is_empty() {
+    stretch.end = minute_reaching(tariff, (today + 1) * minutes_per_day, now, departure)
+  }
+
+  if tariff.calendar.price(:day, today, tariff.day) is some(total) {
     stretch.day = Plan { quote: Quote { total, days: 1 }, until: stretch.end }
   }
 
   if tariff.evening is some(evening) {
-    last_start = reading - (reading - evening.start).floor_mod(minutes_per_day)
-    if reading < last_start + evening.length() {
+    // After midnight, this may still be yesterday's evening (R13).
+    day = (reading - evening.start).floor_div(minutes_per_day)
+    last_start = day * minutes_per_day + evening.start
+    if reading < last_start + evening.length()
+        and tariff.calendar.price(:evening, day, evening.price) is some(total) {
       until = minute_reaching(tariff, last_start + evening.length(), now, departure)
-      stretch.evening = Plan { quote: Quote { total: evening.price, evenings: 1 }, until }
+      stretch.evening = Plan { quote: Quote { total, evenings: 1 }, until }
       stretch.end = min(stretch.end, until)
     } else {
       stretch.end = minute_reaching(tariff, last_start + minutes_per_day, now, stretch.end)

@@ -1,3 +1,4 @@
+import ./calendar { Days, DayPrice, Kind }
 import ./clock { Change }
 import ./model
 import ./tariff { Evening }
@@ -75,6 +76,46 @@ test "arriving earlier never lowers the total (P4)" (seed: u64, earlier: u8) {
   model.Case { tariff, arrival, departure } = model.random_case(seed, 0)
   expect price(tariff, arrival - earlier, departure).total
     >= price(tariff, arrival, departure).total
+}
+
+fn Tariff.on(take self, day: Int, kind: Kind, price: DayPrice?) -> Tariff {
+  @calendar.set(kind, Days { form: :date, numbers: [day] }, price)
+  self
+}
+
+test "each day ticket has its own day's price, with or without a plain line" {
+  expect price(city.on(1, :day, 700), at(9, 0), at(40, 0)) == Quote { total: 2200, days: 2 }
+  expect price(Tariff { hour: 250, offset: 0 }.on(1, :day, 700), at(22, 0), at(49, 0))
+    == Quote { total: 1450, hours: 3, days: 1 }
+}
+
+test "an evening has the price of the day that it began on, if it's sold for that day" {
+  tariff = city.on(0, :evening, 900).on(1, :evening, none)
+  expect price(tariff, at(25, 0), at(30, 0)) == Quote { total: 900, evenings: 1 }
+  expect price(tariff, at(49, 0), at(54, 0)) == Quote { total: 1250, hours: 5 }
+  expect price(tariff, at(66, 0), at(78, 0)) == Quote { total: 600, evenings: 1 }
+}
+
+test "a free day's ticket is counted, but not if it isn't needed" {
+  tariff = city.on(0, :day, 0)
+  expect price(tariff, at(9, 0), at(9, 10)) == Quote {}
+  expect price(tariff, at(9, 0), at(24, 0)) == Quote { days: 1 }
+  expect price(tariff, at(9, 0), at(24, 1)) == Quote { total: 250, hours: 1, days: 1 }
+  expect price(tariff, at(23, 30), at(24, 30)) == Quote { total: 250, hours: 1 }
+}
+
+test "the price matches the plain model, whatever the days' prices" (seed: u64) {
+  for nearby in 0..10 {
+    model.Case { tariff, arrival, departure } = model.random_calendar_case(seed +% u64(nearby), 0)
+    expect price(tariff, arrival, departure) == model.price(tariff, arrival, departure)
+  }
+}
+
+test "a longer stay never costs less, whatever the days' prices" (seed: u64, extra: u8) {
+  model.Case { tariff, arrival, departure } = model.random_calendar_case(seed, 0)
+  total = price(tariff, arrival, departure).total
+  expect price(tariff, arrival - extra, departure).total >= total
+  expect price(tariff, arrival, departure + extra).total >= total
 }
 
 // The most awkward tariff that we know. Its clock drifts a minute at each change, and its tickets

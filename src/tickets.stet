@@ -1,9 +1,10 @@
-// What each ticket covers and costs, and which set of them wins (R4 to R9).
+// What each ticket covers and costs, and which set of them wins (R4 to R9, R12 to R15).
 //
 // Only claims use these definitions. They follow the words of SPEC.md, and share no code or
 // constant with the search that they judge.
 part proofs/tickets
 
+import ./calendar { Kind, Slot }
 import ./clock
 import ./tariff { Tariff }
 
@@ -20,19 +21,33 @@ pub spec fn high(tariff: Tariff, minute: Int) -> Int {
   clock.high(tariff.offset, tariff.changes, minute)
 }
 
-// Is none for a kind that isn't sold.
+pub spec fn day_of(tariff: Tariff, minute: Int) -> Int { high(tariff, minute).floor_div(1440) }
+
+// A date outranks a span, which outranks weekdays, which outrank the plain line.
+pub spec fn price_on(tariff: Tariff, kind: Kind, day: Int, plain: Int?) -> Int? {
+  prices = tariff.calendar.prices
+  weekday = (day + 3).floor_mod(7)  // Day 0 is a Thursday, which is 3 days after a Monday.
+  if prices.get(Slot { kind, form: :date, number: day }) is some(price) { return price }
+  if prices.get(Slot { kind, form: :span, number: day }) is some(price) { return price }
+  if prices.get(Slot { kind, form: :weekdays, number: weekday }) is some(price) { return price }
+  plain
+}
+
+// Is none for a ticket that isn't sold.
 pub spec fn price_of(tariff: Tariff, ticket: Ticket) -> Int? {
   match ticket {
     :hour(_) => tariff.hour
-    :evening(_) => tariff.evening?.price
-    :day(_) => tariff.day
+    :evening(day) => price_on(tariff, :evening, day, (try tariff.evening).price)
+    :day(day) => price_on(tariff, :day, day, tariff.day)
   }
 }
 
+// A ticket that isn't sold covers nothing.
 pub spec fn covers(tariff: Tariff, ticket: Ticket, minute: Int) -> Bool {
+  if price_of(tariff, ticket) is none { return false }
   match ticket {
     :hour(first) => first <= minute < first + 60
-    :day(day) => tariff.day is not none and high(tariff, minute).floor_div(1440) == day
+    :day(day) => day_of(tariff, minute) == day
     :evening(day) => {
       evening = tariff.evening else return false
       length = evening.end - evening.start + if evening.end > evening.start { 0 } else { 1440 }
@@ -40,6 +55,10 @@ pub spec fn covers(tariff: Tariff, ticket: Ticket, minute: Int) -> Bool {
       opens <= high(tariff, minute) < opens + length
     }
   }
+}
+
+pub spec fn is_in_free_day(tariff: Tariff, minute: Int) -> Bool {
+  price_of(tariff, :day(day_of(tariff, minute))) == 0
 }
 
 // The tickets are all on sale, and together cover each minute from `arrival` to `departure - 1`.
