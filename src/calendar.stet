@@ -53,5 +53,9 @@ pub fn Calendar.price(self, kind: Kind, day: Int, plain: Price?) -> DayPrice? {
   plain
 }
 
+pub fn Calendar.hour_price(self, day: Int, plain: Price) -> Price {
+  @price(:hour, day, plain) else panic("an hour ticket is always sold")
+}
+
 // Day 4 was a Monday.
 fn weekday(day: Int) -> Int { (day.floor_mod(7) - 4).floor_mod(7) }

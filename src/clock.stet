@@ -11,6 +11,9 @@ pub const max_offset = 14 * minutes_per_hour
 pub const max_minute = 1 << 40
 pub type Minute = Int where -max_minute <= it <= max_minute
 
+// An hour ticket may start before the stay does.
+pub type TicketMinute = Int where -max_minute - minutes_per_hour < it <= max_minute
+
 // Minutes ahead of UTC.
 pub type Offset = Int where -max_offset <= it <= max_offset
 
@@ -42,7 +45,7 @@ pub spec fn high(offset: Offset, changes: Changes, minute: Int) -> Int {
 }
 
 // Returns the high reading: the greatest reading of any minute at or before `minute`.
-pub fn high_reading(offset: Offset, changes: Changes, minute: Minute) -> Int {
+pub fn high_reading(offset: Offset, changes: Changes, minute: TicketMinute) -> Int {
   // P3: no minute so far has a greater reading, and one of them has this one.
   claim every earlier: Int {
     if earlier <= minute { reading(offset, changes, earlier) <= result }
@@ -77,7 +80,12 @@ pub fn high_reading(offset: Offset, changes: Changes, minute: Minute) -> Int {
 }
 
 // Returns the first minute from `start` on whose reading is at least `target`.
-pub fn first_minute_reading(offset: Offset, changes: Changes, start: Minute, target: Int) -> Int {
+pub fn first_minute_reading(
+  offset: Offset,
+  changes: Changes,
+  start: TicketMinute,
+  target: Int,
+) -> Int {
   require -2 * max_minute <= target <= 2 * max_minute
   claim start <= result and reading(offset, changes, result) >= target
   claim every minute in start..result { reading(offset, changes, minute) < target }

@@ -48,6 +48,8 @@ pub fn price(tariff: Tariff, arrival: Int, departure: Int) -> Quote {
   if departure - arrival <= tariff.free { return Quote {} }
 
   highs = high_readings(tariff, arrival, departure)
+  hour_prices = high_readings(tariff, arrival - 59, departure)
+    .map(high => price_on(tariff, :hour, day_of(high)) else panic("an hour is always sold"))
   var best: List<Quote> = [Quote {}], day_start = 0, evening_start = 0
   for at, high in highs {
     if at > 0 and day_of(high) != day_of(highs[at - 1]) { day_start = at }
@@ -55,8 +57,11 @@ pub fn price(tariff: Tariff, arrival: Int, departure: Int) -> Quote {
       evening_start = at
     }
 
-    hourly = best[max(at + 1 - 60, 0)]
-    var choice = Quote { ..hourly, total: hourly.total + tariff.hour, hours: hourly.hours + 1 }
+    var choice = with_hour(best[at], hour_prices[at + 59])
+    for first in at - 59..at {
+      choice = better(choice, with_hour(best[max(first, 0)], hour_prices[first + 59]))
+    }
+
     if price_on(tariff, :day, day_of(high)) is some(day) {
       rest = best[day_start]
       choice = better(choice, Quote { ..rest, total: rest.total + day, days: rest.days + 1 })
@@ -72,6 +77,10 @@ pub fn price(tariff: Tariff, arrival: Int, departure: Int) -> Quote {
   }
 
   best[highs.size]
+}
+
+fn with_hour(rest: Quote, hour: Int) -> Quote {
+  Quote { ..rest, total: rest.total + hour, hours: rest.hours + 1 }
 }
 
 fn day_of(high: Int) -> Int { high.floor_div(1440) }
@@ -142,17 +151,27 @@ pub fn random_case(seed: u64, around: Int) -> Case {
 pub fn random_calendar_case(seed: u64, around: Int) -> Case {
   var case = random_case(seed, around), rng = random.new(~seed), calendar = Calendar()
   for _ in 0..rng.below(25) {
-    kind = [Kind.evening, Kind.day][rng.below(2)]
+    kind = Kind.all[rng.below(3)]
     form = Form.all[rng.below(3)]
     number = if form is :weekdays { rng.below(7) } else { day_of(around) - 2 + rng.below(8) }
     calendar.set(kind, Days { form, numbers: [number] }, random_price(edit rng, kind))
   }
 
   case.tariff.calendar = calendar
+
+  // Prices change at midnight, so half of the stays are short and begin close to one.
+  if rng.below(2) == 0 {
+    highs = high_readings(case.tariff, case.arrival, case.arrival + 3200)
+    midnight = highs.find_where(high => day_of(high) != day_of(highs[0])) else panic("a day ends")
+    case.arrival += midnight - 70 + rng.below(140)
+    case.departure = case.arrival + rng.below(200)
+  }
+
   case
 }
 
 fn random_price(edit rng: random.Rng, kind: Kind) -> Int? {
+  if kind is :hour { return 1 + rng.below(8) }
   if rng.below(5) == 0 { return none }
   if kind is :day and rng.below(4) == 0 { return 0 }
   1 + rng.below([8, 70][rng.below(2)])

@@ -1,11 +1,13 @@
 // Finds the cheapest tickets that cover a stay.
 //
-// The stay is cut into stretches, in each of which one day ticket and at most one evening ticket
-// apply, so a day has about three. The search crosses one stretch at a time, and keeps the few
+// The stay is cut into stretches, in each of which the same tickets are worth buying at the same
+// prices, so a day has three or four. The search crosses one stretch at a time, and keeps the few
 // plans that could still turn out best: a dearer plan survives only if it lasts longer.
 part proofs/pricing, proofs/pruning
 
-import ./clock { Minute, first_minute_reading, high_reading, minutes_per_day, minutes_per_hour }
+import ./clock {
+  Minute, TicketMinute, first_minute_reading, high_reading, minutes_per_day, minutes_per_hour,
+}
 import ./tariff { Price, Tariff, max_price }
 import ./tickets { Purchase, Tally, Ticket, covers_stay, high, tally }
 
@@ -23,8 +25,15 @@ pub spec fn Quote.tally(self) -> Tally {
 // Tickets that cover the stay from its arrival up to, but not including, the minute `until`.
 data Plan { quote: Quote, until: Int } where until >= -clock.max_minute
 
-// The minutes from `start` to `end - 1`, and the day and evening tickets that cover them all.
-data Stretch { start: Minute, end: Minute, day: Plan?, evening: Plan? }
+// The minutes from `start` to `end - 1`, and the offers: single tickets that cover them all.
+data Stretch {
+  start: Minute,
+  end: Minute,
+  hour_price: Price,  // For a ticket that starts in the stretch.
+  day: Plan? = none,
+  evening: Plan? = none,
+  early_hours: List<Plan> = [],  // These start on an earlier day, and are cheaper.
+}
 
 // Prices the minutes from `arrival` to `departure - 1`.
 pub fn price(tariff: Tariff, arrival: Minute, departure: Minute) -> Quote {
@@ -119,10 +128,11 @@ fn stretch_from(tariff: Tariff, now: Minute, departure: Minute) -> Stretch {
   claim terminates
 
   reading = high_reading(tariff.offset, tariff.changes, now)
-  var stretch = Stretch { start: now, end: departure, day: none, evening: none }
+  today = reading.floor_div(minutes_per_day)
+  hour_price = tariff.calendar.hour_price(today, tariff.hour)
+  var stretch = Stretch { start: now, end: departure, hour_price }
 
   // Without day tickets or a calendar, nothing changes at midnight.
-  today = reading.floor_div(minutes_per_day)
   if tariff.day is not none or not tariff.calendar.is_empty() {
     stretch.end = minute_reaching(tariff, (today + 1) * minutes_per_day, now, departure)
   }
@@ -145,12 +155,35 @@ fn stretch_from(tariff: Tariff, now: Minute, departure: Minute) -> Stretch {
     }
   }
 
+  if not tariff.calendar.is_empty() {
+    stretch.early_hours = early_hours(tariff, now, today, hour_price)
+    if stretch.early_hours.first() is some(soonest) {
+      stretch.end = min(stretch.end, soonest.until)
+    }
+  }
+
   stretch
+}
+
+// Returns the hour tickets that start in the last minute of an earlier day, still cover `now` and
+// cost less than today's, in order (R14). If the clock jumps, there can be more than one.
+fn early_hours(tariff: Tariff, now: Minute, today: Int, todays_price: Price) -> List<Plan> {
+  var offers = List<Plan>(), since: TicketMinute = now - minutes_per_hour + 1
+  loop {
+    day = high_reading(tariff.offset, tariff.changes, since).floor_div(minutes_per_day)
+    if day == today { return offers }
+
+    since = minute_reaching(tariff, (day + 1) * minutes_per_day, since, now)
+    total = tariff.calendar.hour_price(day, tariff.hour)
+    if total < todays_price {
+      offers.push(Plan { quote: Quote { total, hours: 1 }, until: since - 1 + minutes_per_hour })
+    }
+  }
 }
 
 // Returns the minute after `now` at which the high reading reaches `target`, or `limit` if that
 // comes first.
-fn minute_reaching(tariff: Tariff, target: Int, now: Minute, limit: Minute) -> Minute {
+fn minute_reaching(tariff: Tariff, target: Int, now: TicketMinute, limit: Minute) -> TicketMinute {
   proved require now < limit and high(tariff, now) < target <= high(tariff, now) + minutes_per_day
   claim now < result <= limit and (result == limit or high(tariff, result) >= target)
   claim every minute in now..result { high(tariff, now) <= high(tariff, minute) < target }
@@ -180,13 +213,14 @@ fn cross(tariff: Tariff, plans: [Plan], stretch: Stretch, goal: ProofOnly<Goal>)
     invariant longer.size == at
     invariant every done in longer { is_small(done.quote, stretch.end) }
 
-    longer.push(with_hours(plan, stretch.end, tariff.hour))
+    longer.push(with_hours(plan, stretch.end, stretch.hour_price))
   }
 
   // A ticket for the whole stretch wastes whatever a plan has left, so only the best needs trying.
   best = best_quote(plans)
   if stretch.day is some(day) { longer.push(bought_after(best, day)) }
   if stretch.evening is some(evening) { longer.push(bought_after(best, evening)) }
+  for hour in stretch.early_hours { longer.push(bought_after(best, hour)) }
   proof crossing_keeps_the_goal(tariff, plans, stretch, goal, best, longer)
   proof crossing_stays_in_reach(tariff, plans, stretch, goal.departure, best, longer)
 

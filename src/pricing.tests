@@ -104,6 +104,33 @@ test "a free day's ticket is counted, but not if it isn't needed" {
   expect price(tariff, at(23, 30), at(24, 30)) == Quote { total: 250, hours: 1 }
 }
 
+test "an hour ticket has the price of the day that it starts in, even before arrival" {
+  tariff = city.on(0, :hour, 100)
+  expect price(tariff, at(24, 20), at(24, 59)) == Quote { total: 100, hours: 1 }
+  expect price(tariff, at(24, 20), at(25, 0)) == Quote { total: 250, hours: 1 }
+  expect price(tariff, at(23, 30), at(24, 59)) == Quote { total: 200, hours: 2 }
+  expect price(tariff, at(24, 20), at(25, 59)) == Quote { total: 350, hours: 2 }
+}
+
+test "hour tickets from three days can cover one minute, if the clock jumps" {
+  // Day 0 ends at minute 2280, and day 1 at 2300.
+  changes: List<Change> = [Change { at: 2300, offset: 840 }]
+  tariff = Tariff { hour: 250, offset: -840, changes }.on(0, :hour, 10).on(1, :hour, 100)
+  expect price(tariff, 2310, 2339) == Quote { total: 10, hours: 1 }
+  expect price(tariff, 2310, each(2340, 2359)) == Quote { total: 100, hours: 1 }
+  expect price(tariff, 2310, 2360) == Quote { total: 250, hours: 1 }
+}
+
+test "an hour ticket can't start in a day that the clock skips" {
+  changes: List<Change> = [Change { at: at(36, 0), offset: 720 }]
+  tariff = Tariff { hour: 250, offset: -720, changes }.on(1, :hour, 1)
+  expect price(tariff, at(36, 0), at(36, 30)) == Quote { total: 250, hours: 1 }
+}
+
+test "an hour ticket can start before the earliest stay that can be priced" {
+  expect price(city.on(0, :hour, 1), -clock.max_minute, -clock.max_minute + 30).total == 250
+}
+
 test "the price matches the plain model, whatever the days' prices" (seed: u64) {
   for nearby in 0..10 {
     model.Case { tariff, arrival, departure } = model.random_calendar_case(seed +% u64(nearby), 0)

@@ -36,7 +36,7 @@ pub spec fn price_on(tariff: Tariff, kind: Kind, day: Int, plain: Int?) -> Int? 
 // Is none for a ticket that isn't sold.
 pub spec fn price_of(tariff: Tariff, ticket: Ticket) -> Int? {
   match ticket {
-    :hour(_) => tariff.hour
+    :hour(first) => price_on(tariff, :hour, day_of(tariff, first), tariff.hour)
     :evening(day) => price_on(tariff, :evening, day, (try tariff.evening).price)
     :day(day) => price_on(tariff, :day, day, tariff.day)
   }
