@@ -2,6 +2,7 @@
 part proofs/fields
 
 import time
+import ./calendar { Days }
 import ./clock { Minute, Offset, TimeOfDay, minutes_per_day, minutes_per_hour }
 import ./forms
 
@@ -9,6 +10,8 @@ pub const max_time_bytes = "YYYY-MM-DDTHH:MM+HH:MM".size
 const max_number_digits = 9
 const first_year = 2000
 const last_year = 2099
+
+type Weekday = mon | tue | wed | thu | fri | sat | sun
 
 // Returns the first line and what follows it, which is none if the line has no LF. The line comes
 // without its LF, and without one CR just before that.
@@ -82,4 +85,30 @@ pub fn parse_time(field: [u8]) -> Minute? {
   time_of_day = try parse_clock(field[11..16])
   offset = try parse_offset(field[16..])
   day * minutes_per_day + time_of_day - offset
+}
+
+// Reads a date, a span or weekdays. A span that ends before it begins has no days.
+pub fn parse_days(field: [u8]) -> Days? {
+  claim result?.form == forms.days(field)?.form and result?.numbers == forms.days(field)?.numbers
+
+  if parse_date(field) is some(day) { return Days { form: :date, numbers: [day] } }
+  (before, some(after)) = field.cut('/')
+    else return Days { form: :weekdays, numbers: try parse_weekdays(field) }
+
+  first: Int = try parse_date(before)
+  last: Int = try parse_date(after)
+  Days { form: :span, numbers: List.filled_by(max(last - first + 1, 0), n => first + n) }
+}
+
+fn parse_weekdays(field: [u8]) -> List<Int>? {
+  claim result == forms.weekdays(field.parts(','))
+
+  var days = List<Int>()
+  for name in field.split(',') {
+    day = Int(try Weekday.from_name(try name.utf8()))
+    if days.has(day) { return none }
+    days.push(day)
+  }
+
+  days
 }

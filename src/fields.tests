@@ -73,3 +73,25 @@ test "every date of the century exists, a day after the one before, and no other
     }
   }
 }
+
+test "DAYS is a date, a span or weekdays" {
+  expect parse_days("2000-01-01") == Days { form: :date, numbers: [10_957] }
+  expect parse_days("2000-01-01/2000-01-01") == Days { form: :span, numbers: [10_957] }
+  expect parse_days("2000-02-28/2000-03-01")?.numbers == [11_015, 11_016, 11_017]
+  expect parse_days("2000-01-01/2099-12-31")?.numbers.size == 36_525
+  expect parse_days("sun") == Days { form: :weekdays, numbers: [6] }
+  expect parse_days("sun,mon,tue,wed,thu,sat,fri")?.numbers == [6, 0, 1, 2, 3, 5, 4]
+}
+
+test "a span that ends before it begins is well formed, and has no days" {
+  expect parse_days(each("2000-01-02/2000-01-01", "2099-12-31/2000-01-01"))
+    == Days { form: :span, numbers: [] }
+}
+
+test "DAYS has no other form" {
+  expect parse_days(each("2025-02-29", "1999-12-31", "2025-1-01", "2025-01-01T00:00Z")) is none
+  expect parse_days(each("2025-01-01/", "/2025-01-01", "2025-01-01/2100-01-01")) is none
+  expect parse_days(each("2025-01-01/2025-01-02/2025-01-03", "2025-01-01,2025-01-02")) is none
+  expect parse_days(each("", ",", "sat,", ",sat", "sat,,sun", "sat,sun,sat", "sat/sun")) is none
+  expect parse_days(each("Sat", "saturday", "mon-fri", "sat,2025-01-01")) is none
+}

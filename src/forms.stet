@@ -2,6 +2,7 @@
 //
 // Only claims use these definitions. They follow the words of SPEC.md, and share no code or
 // constant with the readers that they judge.
+import ./calendar { Form }
 
 // The runs of bytes between the spaces.
 pub spec fn fields(line: [u8]) -> [[u8]] { line.parts(' ').filter(part => part.size > 0) }
@@ -109,4 +110,37 @@ pub spec fn date(field: [u8]) -> Int? {
 pub spec fn instant(field: [u8]) -> Int? {
   if field.size < 16 or field[10] != 'T' { return none }
   (try date(field[..10])) * 1440 + (try clock(field[11..16])) - (try offset(field[16..]))
+}
+
+// The days that DAYS names: day numbers, or for weekdays, 0 for Monday to 6 for Sunday.
+pub spec data Days { form: Form, numbers: List<Int> }
+
+// A span that ends before it begins has the right form, and names no days.
+pub spec fn days(field: [u8]) -> Days? {
+  if date(field) is some(day) { return Days { form: :date, numbers: [day] } }
+  if field.cut('/') is (first, some(last)) {
+    return Days { form: :span, numbers: range_list(try date(first), (try date(last)) + 1) }
+  }
+
+  Days { form: :weekdays, numbers: try weekdays(field.parts(',')) }
+}
+
+// Each name is a weekday's, and none comes twice.
+pub spec fn weekdays(names: [[u8]]) -> [Int]? {
+  decreases names.size
+
+  name = names.last() else return some([])
+  earlier = try weekdays(names[..names.size - 1])
+  day = try weekday(name)
+  if earlier.has(day) { none } else { earlier + [day] }
+}
+
+pub spec fn weekday(name: [u8]) -> Int? {
+  if name == "mon" { return 0 }
+  if name == "tue" { return 1 }
+  if name == "wed" { return 2 }
+  if name == "thu" { return 3 }
+  if name == "fri" { return 4 }
+  if name == "sat" { return 5 }
+  if name == "sun" { 6 } else { none }
 }
