@@ -1,6 +1,7 @@
 // Reads the text of a tariff file.
 part proofs/tariff_file
 
+import ./calendar { Calendar, DayPrice, Kind, is_allowed }
 import ./clock { Change, Changes, Offset }
 import ./fields
 import ./forms
@@ -8,6 +9,7 @@ import ./tariff { Evening, FreeMinutes, Price, Tariff }
 import ./tariff_rules as rules { Entry }
 
 const max_changes = 400
+const max_on_lines = 1000
 
 // One more than the longest line has, which is enough to see that there are too many.
 const field_limit = 5
@@ -15,13 +17,14 @@ const field_limit = 5
 // What can be wrong with a line. Each name is the word in the message.
 pub type Mistake = malformed | missing | range | repeated | order
 
-pub type Invalid = line(Int, Mistake) | no_hour | no_offset
+pub type Invalid = line(Int, Mistake) | no_hour | no_offset | no_evening
 
 pub fn Invalid.message(self) -> Text {
   match self {
     :line(number, mistake) => "tariff {number}: {mistake.name}"
     :no_hour => "tariff: missing hour"
     :no_offset => "tariff: missing offset"
+    :no_evening => "tariff: missing evening"
   }
 }
 
@@ -32,7 +35,10 @@ table Keyword | value_count: Int {
   free        | 1
   offset      | 1
   change      | 2
+  on          | 3
 }
+
+type OnLineCount = Int where 0 <= it <= max_on_lines
 
 // What the lines so far have said.
 type Draft {
@@ -42,6 +48,9 @@ type Draft {
   free: FreeMinutes? = none,
   offset: Offset? = none,
   changes: Changes = [],
+  calendar: Calendar = Calendar(),
+  on_line_count: OnLineCount = 0,
+  needs_evening: Bool = false,
 }
 
 pub fn parse(text: [u8]) -> Tariff {
@@ -55,6 +64,11 @@ pub fn parse(text: [u8]) -> Tariff {
       :no_hour => rules.are_good(all) and rules.hours(all).size == 0
       :no_offset =>
         rules.are_good(all) and rules.hours(all).size > 0 and rules.offsets(all).size == 0
+      :no_evening => rules.are_good(all)
+        and rules.hours(all).size > 0
+        and rules.offsets(all).size > 0
+        and rules.evenings(all).size == 0
+        and rules.has_on_evening(all)
     }
   }
 
@@ -75,13 +89,17 @@ pub fn parse(text: [u8]) -> Tariff {
     unread = rest else break
   }
 
+  hour = draft.hour else fail Invalid.no_hour
+  offset = draft.offset else fail Invalid.no_offset
+  if draft.needs_evening and draft.evening is none { fail Invalid.no_evening }
   Tariff {
-    hour: draft.hour else fail Invalid.no_hour,
+    hour,
     evening: draft.evening,
     day: draft.day,
     free: draft.free else 0,
-    offset: draft.offset else fail Invalid.no_offset,
+    offset,
     changes: draft.changes,
+    calendar: draft.calendar,
   }
 }
 
@@ -124,11 +142,29 @@ fn Draft.add_line(edit self, line: [u8], earlier: ProofOnly<List<Entry>>) {
       if @changes.last() is some(last) and at <= last.at { fail Mistake.order }
       @changes.push(Change { at, offset })
     }
+    :on => {
+      days = well_formed(fields.parse_days(values[0]))
+      kind = well_formed(Kind.from_name(well_formed(values[1].utf8())))
+      price = parse_on_price(kind, values[2])
+      if days.numbers.is_empty() or @on_line_count == max_on_lines { fail Mistake.range }
+      if @calendar.has_any(kind, days) { fail Mistake.repeated }
+      @calendar.set(kind, days, price)
+      @on_line_count += 1
+      if kind is :evening { @needs_evening = true }
+    }
   }
 }
 
 fn parse_price(field: [u8]) -> Price {
   Price.of(well_formed(fields.parse_number(field))) else fail Mistake.range
+}
+
+// Returns none for a ticket that isn't sold.
+fn parse_on_price(kind: Kind, field: [u8]) -> DayPrice? {
+  if field == "none" and is_allowed(kind, none) { return none }
+  price = DayPrice.of(well_formed(fields.parse_number(field))) else fail Mistake.range
+  if not is_allowed(kind, price) { fail Mistake.range }
+  price
 }
 
 fn well_formed<T>(take parsed: T?) -> T { parsed else fail Mistake.malformed }

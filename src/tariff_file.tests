@@ -70,10 +70,60 @@ test "the 401st change is out of range, even if it's out of order too" {
   expect complaint(text + "change 2026-01-01T00:00Z z") == "tariff 403: malformed"
 }
 
+test "an `on` line sets one kind's price on each of its days" {
+  text = "on sun,sat hour 0100\nhour 1\non 2000-01-01/2000-01-02 day 0\noffset Z\n"
+    + "on 2000-01-01 evening none\nevening 1 18:00 06:00\non 2000-01-01 day 1000000"
+  var expected = Calendar()
+  expected.set(:hour, calendar.Days { form: :weekdays, numbers: [5, 6] }, 100)
+  expected.set(:day, calendar.Days { form: :span, numbers: [10_957, 10_958] }, 0)
+  expected.set(:evening, calendar.Days { form: :date, numbers: [10_957] }, none)
+  expected.set(:day, calendar.Days { form: :date, numbers: [10_957] }, 1_000_000)
+  expect parse(text).calendar == expected
+}
+
+test "a bad `on` line gets the first word that applies" {
+  expect mistake_in(each("on", "on x", "on x y")) == "missing"
+  expect mistake_in(each("on sun day 1 1", "on sun free 1", "on sun,sun hour 0", "on sun day None"))
+    == "malformed"
+  expect mistake_in(each("on sun hour none", "on 2025-01-02/2025-01-01 hour none")) == "malformed"
+  expect mistake_in(each("on sun hour 0", "on sun evening 0", "on sun day 1000001")) == "range"
+  expect mistake_in("on 2025-01-02/2025-01-01 day {each("1", "none")}") == "range"
+}
+
+test "an `on` line repeats one with the same kind and form that names one of its days" {
+  text = "hour 1\noffset Z\non sat,sun day none\non 2025-07-04 day 1\n"
+    + "on 2025-07-02/2025-07-05 day 1\n"
+  days = each("mon,sun", "2025-07-04", "2025-07-05/2025-07-05", "2025-07-01/2025-07-31")
+  expect complaint(text + "on {days} day {each("1", "none")}") == "tariff 6: repeated"
+  expect complaint(text + "on {days} day 1000001") == "tariff 6: range"
+  expect complaint(text + "on {days} hour 1") == "none"
+  expect complaint(text + "on {each("fri", "2025-07-05", "2025-07-06/2025-07-09")} day 1") == "none"
+}
+
+test "the 1,001st `on` line is out of range, even if it's repeated too" {
+  var text = "hour 1\noffset Z\n"
+  for n in 0..1000 {
+    text += "on {2000 + n / 10}-01-1{n % 10} {["hour", "day"][n % 2]} 1\n"
+  }
+
+  expect complaint(text) == "none"
+  expect complaint(text + "on {each("sun", "2000-01-10")} hour 1") == "tariff 1003: range"
+  expect complaint(text + "on sun hour none") == "tariff 1003: malformed"
+}
+
+test "an `on` line for evenings needs a plain one, which is asked for last" {
+  line = "on sat evening {each("400", "none")}\n"
+  expect complaint(line) == "tariff: missing hour"
+  expect complaint(line + "hour 1") == "tariff: missing offset"
+  expect complaint(line + "hour 1\noffset Z") == "tariff: missing evening"
+  expect complaint(line + "hour 1\noffset Z\nday 0") == "tariff 4: range"
+}
+
 test "a damaged tariff is read, or refused with a message" (position: u8, new_byte: u8?) {
   var text = concat([
     "# city\r\nhour 250\nevening 600 18:00 06:00\nday 1500\nfree 10\noffset +01:00\n",
     "change 2025-03-30T01:00Z +02:00\nchange 2025-10-26T03:00+02:00 -01:00\n",
+    "on sat,sun hour 100\non 2025-07-01/2025-08-31 day none\non 2025-12-25 day 0\n",
   ])
 
   at = Int(position) % text.size

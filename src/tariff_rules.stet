@@ -2,6 +2,7 @@
 //
 // Only claims use these definitions. They follow the words of SPEC.md, and share no code or
 // constant with the reader that they judge.
+import ./calendar { Calendar, Form, Kind, Slot }
 import ./forms
 import ./tariff { Tariff }
 
@@ -16,6 +17,7 @@ pub spec type Entry =
   | free(Int)
   | offset(Int)
   | change(at: Int, offset: Int)
+  | on(days: forms.Days, kind: Kind, price: Int?)
 
 pub spec fn entry(line: [u8]) -> Entry {
   opaque
@@ -31,7 +33,7 @@ pub spec fn entry(line: [u8]) -> Entry {
 // How many fields a line has, with its keyword.
 pub spec fn field_count(keyword: [u8]) -> Int? {
   if keyword == "hour" or keyword == "day" or keyword == "free" or keyword == "offset" { return 2 }
-  if keyword == "change" { 3 } else if keyword == "evening" { 4 } else { none }
+  if keyword == "change" { 3 } else if keyword == "evening" or keyword == "on" { 4 } else { none }
 }
 
 // Is none if a field has the wrong form.
@@ -48,7 +50,21 @@ pub spec fn setting(fields: [[u8]]) -> Entry? {
     return :change(try forms.instant(first), try forms.offset(second))
   }
 
-  :evening(try forms.number(first), try forms.clock(second), try forms.clock(try fields.get(3)))
+  third = try fields.get(3)
+  if keyword == "evening" {
+    return :evening(try forms.number(first), try forms.clock(second), try forms.clock(third))
+  }
+
+  if third == "none" and second != "hour" {
+    return :on(try forms.days(first), try kind_named(second), none)
+  }
+
+  :on(try forms.days(first), try kind_named(second), try forms.number(third))
+}
+
+pub spec fn kind_named(field: [u8]) -> Kind? {
+  if field == "hour" { return :hour }
+  if field == "evening" { :evening } else if field == "day" { :day } else { none }
 }
 
 pub spec fn entries(lines: [[u8]]) -> [Entry] { lines.map(line => entry(line)) }
@@ -59,6 +75,24 @@ pub spec fn days(all: [Entry]) -> [Entry] { all.filter(each => each is :day(_)) 
 pub spec fn frees(all: [Entry]) -> [Entry] { all.filter(each => each is :free(_)) }
 pub spec fn offsets(all: [Entry]) -> [Entry] { all.filter(each => each is :offset(_)) }
 pub spec fn changes(all: [Entry]) -> [Entry] { all.filter(each => each is :change(_, _)) }
+pub spec fn on_lines(all: [Entry]) -> [Entry] { all.filter(each => each is :on(_, _, _)) }
+
+pub spec fn has_on_evening(all: [Entry]) -> Bool { all.any(each => each is :on(_, :evening, _)) }
+
+// The PRICE in the `on` line that names this day for this kind, in this form. It's none if no line
+// does, and `some(none)` if the line says `none`.
+pub spec fn on_price(all: [Entry], kind: Kind, form: Form, day: Int) -> Int?? {
+  decreases all.size
+
+  if (try all.last()) is :on(days, its_kind, price)
+      and its_kind == kind
+      and days.form == form
+      and days.numbers.has(day) {
+    return some(price)
+  }
+
+  on_price(all[..all.size - 1], kind, form, day)
+}
 
 // The word for what's wrong with a line that follows the `earlier` ones, or none if it's good.
 pub spec fn mistake(earlier: [Entry], line: Entry) -> [u8]? {
@@ -74,6 +108,16 @@ pub spec fn mistake(earlier: [Entry], line: Entry) -> [u8]? {
     :change(at, _) => {
       if changes(earlier).size >= 400 { return "range" }
       if changes(earlier).last() is some(:change(previous, _)) and at <= previous { return "order" }
+      none
+    }
+    :on(days, kind, price) => {
+      least = if kind is :day { 0 } else { 1 }
+      if price is some(amount) and not (least <= amount <= 1_000_000) { return "range" }
+      if days.numbers.size == 0 or on_lines(earlier).size >= 1000 { return "range" }
+      if any day in days.numbers { on_price(earlier, kind, days.form, day) is not none } {
+        return "repeated"
+      }
+
       none
     }
   }
@@ -97,6 +141,13 @@ pub spec fn is_first_mistake(all: [Entry], number: Int, word: [u8]) -> Bool {
     and mistake(all[..number - 1], all[number - 1]) == word
 }
 
+// The calendar has just the prices that the `on` lines set.
+pub spec fn fill(all: [Entry], calendar: Calendar) -> Bool {
+  every slot: Slot {
+    calendar.prices.get(slot) == on_price(all, slot.kind, slot.form, slot.number)
+  }
+}
+
 // The file has no mistake, and the tariff has just what its lines say.
 pub spec fn spells(text: [u8], tariff: Tariff) -> Bool {
   all = entries(forms.lines(text))
@@ -108,4 +159,6 @@ pub spec fn spells(text: [u8], tariff: Tariff) -> Bool {
     and (frees(all) == [:free(tariff.free)] or (frees(all).size == 0 and tariff.free == 0))
     and offsets(all) == [:offset(tariff.offset)]
     and changes(all) == tariff.changes.map(change => Entry.change(change.at, change.offset))
+    and fill(all, tariff.calendar)
+    and (evenings(all).size > 0 or not has_on_evening(all))
 }
