@@ -126,6 +126,95 @@ test "example: a price of 0" with scenarios {
   expect_run(tariff, input, expected)
 }
 
+test "example: weekend prices" with scenarios {
+  tariff = "hour 250\nevening 600 18:00 06:00\nday 1500\nfree 10\noffset +01:00\n"
+    + "on sat,sun hour 100\non sun,sat day 500\n"
+  input = "2025-01-17T14:00+01:00 2025-01-19T20:00+01:00\n"
+    + "2025-01-15T09:00+01:00 2025-01-15T11:00+01:00\n"
+    + "2025-01-18T09:00+01:00 2025-01-18T11:00+01:00\n"
+    + "2025-01-18T09:00+01:00 2025-01-18T14:00+01:00\n"
+    + "2025-01-17T23:00+01:00 2025-01-18T01:00+01:00\n"
+    + "2025-01-17T23:59+01:00 2025-01-18T00:30+01:00\n"
+    + "2025-01-17T23:00Z 2025-01-18T00:00Z\n"
+    + "2025-01-19T22:00+01:00 2025-01-20T00:59+01:00\n"
+    + "2025-01-19T22:00+01:00 2025-01-20T01:00+01:00\n"
+    + "2025-01-20T00:20+01:00 2025-01-20T00:59+01:00\n"
+    + "2025-01-20T00:20+01:00 2025-01-20T01:00+01:00\n"
+  stdout = "2500 0 0 3\n500 2 0 0\n200 2 0 0\n500 0 0 1\n350 2 0 0\n250 1 0 0\n100 1 0 0\n"
+    + "300 3 0 0\n450 3 0 0\n100 1 0 0\n250 1 0 0\n"
+  expect_run(tariff, input, CommandResult { stdout })
+}
+
+test "example: a season, with dates that outrank it" with scenarios {
+  tariff = "on 2025-07-14 day 300\non 2025-07-01/2025-08-31 day 2000\nhour 250\nday 1500\n"
+    + "offset Z\non sun day 500\non sun hour 120\non 2025-08-15 day none\n"
+  input = "2025-06-29T08:00Z 2025-06-29T20:00Z\n"
+    + "2025-06-30T08:00Z 2025-06-30T20:00Z\n"
+    + "2025-07-01T08:00Z 2025-07-01T20:00Z\n"
+    + "2025-07-06T08:00Z 2025-07-06T20:00Z\n"
+    + "2025-07-14T08:00Z 2025-07-14T20:00Z\n"
+    + "2025-08-15T08:00Z 2025-08-15T20:00Z\n"
+    + "2025-08-31T00:00Z 2025-08-31T20:00Z\n"
+    + "2025-09-01T08:00Z 2025-09-01T20:00Z\n"
+  stdout = "500 0 0 1\n1500 0 0 1\n2000 0 0 1\n1440 12 0 0\n300 0 0 1\n3000 12 0 0\n2000 0 0 1\n"
+    + "1500 0 0 1\n"
+  expect_run(tariff, input, CommandResult { stdout })
+}
+
+test "example: evenings with their own prices" with scenarios {
+  tariff = "hour 250\non fri evening 900\non sat evening none\non sun evening 300\n"
+    + "on sun day 700\nevening 600 18:00 06:00\noffset +01:00\n"
+  input = "2025-01-17T19:00+01:00 2025-01-18T05:00+01:00\n"
+    + "2025-01-18T01:00+01:00 2025-01-18T06:00+01:00\n"
+    + "2025-01-18T19:00+01:00 2025-01-18T23:00+01:00\n"
+    + "2025-01-19T01:00+01:00 2025-01-19T05:00+01:00\n"
+    + "2025-01-20T01:00+01:00 2025-01-20T05:00+01:00\n"
+    + "2025-01-20T08:00+01:00 2025-01-20T17:00+01:00\n"
+  stdout = "900 0 1 0\n900 0 1 0\n1000 4 0 0\n700 0 0 1\n300 0 1 0\n2250 9 0 0\n"
+  expect_run(tariff, input, CommandResult { stdout })
+}
+
+test "example: free days" with scenarios {
+  tariff = "hour 250\nevening 600 18:00 06:00\nday 1500\nfree 10\noffset +01:00\non sun day 0\n"
+    + "on 2025-12-25/2025-12-26 day 0\n"
+  input = "2025-01-19T09:00+01:00 2025-01-19T09:10+01:00\n"
+    + "2025-01-19T09:00+01:00 2025-01-19T09:11+01:00\n"
+    + "2025-01-19T20:00+01:00 2025-01-20T00:00+01:00\n"
+    + "2025-01-19T20:00+01:00 2025-01-20T00:05+01:00\n"
+    + "2025-01-19T23:30+01:00 2025-01-20T00:20+01:00\n"
+    + "2025-01-18T23:55+01:00 2025-01-19T12:00+01:00\n"
+    + "2025-12-25T10:00+01:00 2025-12-26T10:00+01:00\n"
+  stdout = "0 0 0 0\n0 0 0 1\n0 0 0 1\n250 1 0 1\n250 1 0 0\n250 1 0 1\n0 0 0 2\n"
+  expect_run(tariff, input, CommandResult { stdout })
+}
+
+test "example: an early hour ticket when the clock is set back across midnight" with scenarios {
+  tariff =
+    "hour 100\noffset Z\nchange 2025-06-02T00:30Z -01:00\non sun hour 10\n" + "on mon day 150\n"
+  input = "2025-06-02T00:30Z 2025-06-02T00:59Z\n"
+    + "2025-06-02T00:59Z 2025-06-02T01:29Z\n"
+    + "2025-06-02T00:00Z 2025-06-03T01:00Z\n"
+    + "2025-06-01T23:00Z 2025-06-03T01:01Z\n"
+  stdout = "10 1 0 0\n100 1 0 0\n150 0 0 1\n260 2 0 1\n"
+  expect_run(tariff, input, CommandResult { stdout })
+}
+
+test "example: spans that share a day" with scenarios {
+  tariff = "hour 250\noffset Z\non 2025-07-01/2025-07-31 day 2000\n"
+    + "on 2025-07-31/2025-08-31 day 2000\n"
+  expect_run(tariff, one_hour, stopped("tariff 4: repeated"))
+}
+
+test "example: a free hour" with scenarios {
+  tariff = "hour 250\noffset Z\non sun hour 100\non sat,sun hour 0\n"
+  expect_run(tariff, one_hour, stopped("tariff 4: range"))
+}
+
+test "example: evening prices with no plain evening line" with scenarios {
+  tariff = "hour 250\noffset Z\non sat evening 400\n"
+  expect_run(tariff, one_hour, stopped("tariff: missing evening"))
+}
+
 test "there's exactly one argument, and it's a path" with scenarios {
   with_tariff(hourly, () => {
     expect run_command("") == stopped("usage")

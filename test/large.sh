@@ -31,6 +31,23 @@ yes '2025-01-01T00:00Z 2026-01-02T00:00Z' | head -n 500 |
   (ulimit -t 10; "$PROGRAM" drifting) > out
 check '500 878396 8736 4 0' "$(runs_in out)"
 
+# The most `on` lines: spans that fill the century for each kind, weekdays, and 994 dates. The last
+# of those is a free day, 2025-01-15, and the hour ticket from its last minute is cheap.
+printf 'hour 1\nevening 1 18:00 06:00\noffset Z\n' > seasons
+printf 'on 2000-01-01/2099-12-31 %s\n' 'hour 250' 'evening 600' 'day 1500' >> seasons
+printf 'on sat,sun %s 1\n' hour evening day >> seasons
+seq 0 991 | sed 's/.*/2030-01-01 + & days/' | date -u -f - '+on %F day 900' >> seasons
+printf 'on 2025-01-15 %s\n' 'hour 10' 'day 0' >> seasons
+check 1000 "$(grep -c '^on ' seasons)"
+
+# A million ordinary stays take about a second, and so do a few thousand of the longest.
+yes '2025-01-15T09:00Z 2025-01-16T01:59Z' | head -n 1000000 |
+  (ulimit -t 10; "$PROGRAM" seasons) > out
+check '1000000 260 2 0 1' "$(runs_in out)"
+yes '2030-01-01T00:00Z 2031-01-02T00:00Z' | head -n 2000 |
+  (ulimit -t 10; "$PROGRAM" seasons) > out
+check '2000 329400 0 0 366' "$(runs_in out)"
+
 # The largest total.
 printf 'hour 1000000\noffset Z\n' > dear
 echo '2096-01-01T00:00Z 2097-01-01T00:00Z' | "$PROGRAM" dear > out
