@@ -42,8 +42,12 @@ pub fn Calendar.set(edit self, kind: Kind, days: Days, price: DayPrice?) {
 }
 
 // Returns a ticket's price on a day, or none if it isn't sold. `plain` is the plain line's price.
-pub fn Calendar.price(self, kind: Kind, day: Int, plain: Price?) -> DayPrice? {
-  if @is_empty() { return plain }
+// It's inline so that a tariff with no `on` lines doesn't pay for a call.
+pub inline fn Calendar.price(self, kind: Kind, day: Int, plain: Price?) -> DayPrice? {
+  if @is_empty() { plain } else { @look_up(kind, day, plain) }
+}
+
+fn Calendar.look_up(self, kind: Kind, day: Int, plain: Price?) -> DayPrice? {
   if @prices.get(Slot { kind, form: :date, number: day }) is some(price) { return price }
   if @prices.get(Slot { kind, form: :span, number: day }) is some(price) { return price }
   if @prices.get(Slot { kind, form: :weekdays, number: weekday(day) }) is some(price) {
@@ -53,7 +57,7 @@ pub fn Calendar.price(self, kind: Kind, day: Int, plain: Price?) -> DayPrice? {
   plain
 }
 
-pub fn Calendar.hour_price(self, day: Int, plain: Price) -> Price {
+pub inline fn Calendar.hour_price(self, day: Int, plain: Price) -> Price {
   @price(:hour, day, plain) else panic("an hour ticket is always sold")
 }
 
