@@ -1,5 +1,6 @@
 // The prices that a tariff's `on` lines set for particular days (R12).
 import ./tariff { Price, max_price }
+import ./tickets { price_on }
 
 // Each name is the word in an `on` line.
 pub type Kind = hour | evening | day
@@ -37,6 +38,14 @@ pub fn Calendar.has_any(self, kind: Kind, days: Days) -> Bool {
 
 pub fn Calendar.set(edit self, kind: Kind, days: Days, price: DayPrice?) {
   require is_allowed(kind, price)
+  claim every slot: Slot {
+    @prices.get(slot)
+      == if slot.kind == kind and slot.form == days.form and days.numbers.has(slot.number) {
+        some(price)
+      } else {
+        (old @prices).get(slot)
+      }
+  }
 
   for number in days.numbers { @prices[Slot { kind, form: days.form, number }] = price }
 }
@@ -44,6 +53,8 @@ pub fn Calendar.set(edit self, kind: Kind, days: Days, price: DayPrice?) {
 // Returns a ticket's price on a day, or none if it isn't sold. `plain` is the plain line's price.
 // It's inline so that a tariff with no `on` lines doesn't pay for a call.
 pub inline fn Calendar.price(self, kind: Kind, day: Int, plain: Price?) -> DayPrice? {
+  claim result == price_on(self, kind, day, plain)
+
   if @is_empty() { plain } else { @look_up(kind, day, plain) }
 }
 
@@ -58,6 +69,8 @@ fn Calendar.look_up(self, kind: Kind, day: Int, plain: Price?) -> DayPrice? {
 }
 
 pub inline fn Calendar.hour_price(self, day: Int, plain: Price) -> Price {
+  claim result == price_on(self, :hour, day, plain)
+
   @price(:hour, day, plain) else panic("an hour ticket is always sold")
 }
 

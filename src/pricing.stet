@@ -46,7 +46,7 @@ pub fn price(tariff: Tariff, arrival: Minute, departure: Minute) -> Quote {
       and tally(tariff, bought.tickets) == result.tally()
   }
 
-  claim if tariff.calendar.is_empty() {
+  claim if tariff.calendar.prices.is_empty() {
     result.total
       == result.hours * tariff.hour
         + result.evenings * (tariff.evening?.price else 0)
@@ -100,7 +100,8 @@ pub fn price(tariff: Tariff, arrival: Minute, departure: Minute) -> Quote {
     prove every plan in plans { outcome(tariff, plan, departure) == plan.quote.tally() }
     best = Purchase { tickets: tickets.best_tickets(tariff, arrival, departure) }
     tickets.best_can_be_bought(tariff, arrival, departure)
-    tickets.total_adds_up(tariff, best.tickets)
+    tickets.only_free_days_cost_nothing(tariff, arrival, departure)
+    if tariff.calendar.prices.is_empty() { tickets.total_adds_up(tariff, best.tickets) }
   }
 
   best_quote(plans)
@@ -168,8 +169,27 @@ fn stretch_from(tariff: Tariff, now: Minute, departure: Minute) -> Stretch {
 // Returns the hour tickets that start in the last minute of an earlier day, still cover `now` and
 // cost less than today's, in order (R14). If the clock jumps, there can be more than one.
 fn early_hours(tariff: Tariff, now: Minute, today: Int, todays_price: Price) -> List<Plan> {
+  proved require today == tickets.day_of(tariff, now)
+  proved require tickets.price_of(tariff, :hour(now)) == todays_price
+  claim are_early_hours(tariff, result, now, todays_price)
+  claim every offer in result { result[0].until <= offer.until }
+  claim terminates
+
   var offers = List<Plan>(), since: TicketMinute = now - minutes_per_hour + 1
   loop {
+    invariant now - 60 < since <= now
+    invariant every offer in offers { is_early_hour(tariff, offer, now) }
+    invariant every offer in offers { offers[0].until <= offer.until < since + 60 }
+    invariant every first in now - 59..since { is_matched(tariff, offers, todays_price, first) }
+    decreases now - since
+
+    prove every minute in since..=now {
+      high(tariff, since) <= high(tariff, minute) <= high(tariff, now)
+    } by {
+      clock.high_never_falls(tariff.offset, tariff.changes, since, minute)
+      clock.high_never_falls(tariff.offset, tariff.changes, minute, now)
+    }
+
     day = high_reading(tariff.offset, tariff.changes, since).floor_div(minutes_per_day)
     if day == today { return offers }
 

@@ -4,7 +4,7 @@
 // constant with the search that they judge.
 part proofs/tickets
 
-import ./calendar { Kind, Slot }
+import ./calendar { Calendar, Form, Kind, Slot }
 import ./clock
 import ./tariff { Tariff }
 
@@ -23,22 +23,37 @@ pub spec fn high(tariff: Tariff, minute: Int) -> Int {
 
 pub spec fn day_of(tariff: Tariff, minute: Int) -> Int { high(tariff, minute).floor_div(1440) }
 
+// The price that an `on` line sets, if one does. No line names a day that's too far off for an Int.
+pub spec fn on_price(calendar: Calendar, kind: Kind, form: Form, number: Int) -> Int?? {
+  if not (Int.min_value() <= number <= Int.max_value()) { return none }
+  calendar.prices.get(Slot { kind, form, number })
+}
+
 // A date outranks a span, which outranks weekdays, which outrank the plain line.
-pub spec fn price_on(tariff: Tariff, kind: Kind, day: Int, plain: Int?) -> Int? {
-  prices = tariff.calendar.prices
+pub spec fn price_on(calendar: Calendar, kind: Kind, day: Int, plain: Int?) -> Int? {
+  opaque
+
+  claim if calendar.prices.is_empty() { result == plain }
+  claim result == plain
+    or if result is some(price) {
+      price > 0 or (price == 0 and kind is :day)
+    } else {
+      kind is not :hour
+    }
+
   weekday = (day + 3).floor_mod(7)  // Day 0 is a Thursday, which is 3 days after a Monday.
-  if prices.get(Slot { kind, form: :date, number: day }) is some(price) { return price }
-  if prices.get(Slot { kind, form: :span, number: day }) is some(price) { return price }
-  if prices.get(Slot { kind, form: :weekdays, number: weekday }) is some(price) { return price }
+  if on_price(calendar, kind, :date, day) is some(price) { return price }
+  if on_price(calendar, kind, :span, day) is some(price) { return price }
+  if on_price(calendar, kind, :weekdays, weekday) is some(price) { return price }
   plain
 }
 
 // Is none for a ticket that isn't sold.
 pub spec fn price_of(tariff: Tariff, ticket: Ticket) -> Int? {
   match ticket {
-    :hour(first) => price_on(tariff, :hour, day_of(tariff, first), tariff.hour)
-    :evening(day) => price_on(tariff, :evening, day, (try tariff.evening).price)
-    :day(day) => price_on(tariff, :day, day, tariff.day)
+    :hour(first) => price_on(tariff.calendar, :hour, day_of(tariff, first), tariff.hour)
+    :evening(day) => price_on(tariff.calendar, :evening, day, (try tariff.evening).price)
+    :day(day) => price_on(tariff.calendar, :day, day, tariff.day)
   }
 }
 

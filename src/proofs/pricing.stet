@@ -74,34 +74,70 @@ spec fn is_offer(
     and (plan.until == departure or not tickets.covers(tariff, ticket, plan.until))
 }
 
+// The offer is an hour ticket that starts before `now`, and covers it.
+spec fn is_early_hour(tariff: Tariff, offer: Plan, now: Int) -> Bool {
+  now < offer.until < now + 60
+    and offer.quote.tally() == tickets.tally_of_one(tariff, :hour(offer.until - 60))
+}
+
+// The hour ticket from `first` is no cheaper than today's, or an offer at its price lasts as long.
+spec fn is_matched(tariff: Tariff, offers: [Plan], todays_price: Int, first: Int) -> Bool {
+  cost = tickets.price_of(tariff, :hour(first)) else 0
+  cost >= todays_price
+    or any offer in offers { offer.until >= first + 60 and offer.quote.total == cost }
+}
+
+spec fn are_early_hours(tariff: Tariff, offers: [Plan], now: Int, todays_price: Int) -> Bool {
+  (every offer in offers { is_early_hour(tariff, offer, now) })
+    and every first in now - 59..now { is_matched(tariff, offers, todays_price, first) }
+}
+
 spec fn is_stretch(tariff: Tariff, stretch: Stretch, departure: Int) -> Bool {
   day = tickets.day_at(tariff, stretch.start)
   evening = tickets.evening_at(tariff, stretch.start)
   stretch.start < stretch.end <= departure
     and is_offer(tariff, stretch.day, day, stretch, departure)
     and is_offer(tariff, stretch.evening, evening, stretch, departure)
+    and are_early_hours(tariff, stretch.early_hours, stretch.start, stretch.hour_price)
+    and (every offer in stretch.early_hours { stretch.end <= offer.until })
     and every minute in stretch.start..stretch.end {
-      (tariff.day is none or tickets.day_at(tariff, minute) == day)
+      ((tariff.day is none and tariff.calendar.prices.is_empty())
+          or tickets.day_at(tariff, minute) == day)
         and (tariff.evening is none or tickets.evening_at(tariff, minute) == evening)
+        and tickets.price_of(tariff, :hour(minute)) == stretch.hour_price
     }
 }
 
-proof fn an_hour_first(tariff: Tariff, start: Int, departure: Int) {
-  require start < departure
-  claim tickets.best_with(tariff, :hour(start), start, departure)
-    == hours_tally(1, tariff.hour).plus(tickets.best(tariff, start + 60, departure))
+spec fn Stretch.offers(self) -> [Plan] {
+  (if @day is some(day) { [day] } else { [] })
+    + (if @evening is some(evening) { [evening] } else { [] })
+    + @early_hours
 }
 
-proof fn hours_are_no_better(tariff: Tariff, start: Int, hours: Int, departure: Int) {
-  require hours >= 0 and start + 60 * hours < departure + 60
+proof fn an_hour_first(tariff: Tariff, first: Int, start: Int, departure: Int) {
+  require first <= start < first + 60 and start < departure
+  claim tickets.best_with(tariff, :hour(first), start, departure)
+    == tickets.tally_of_one(tariff, :hour(first)).plus(tickets.best(tariff, first + 60, departure))
+}
+
+proof fn hours_are_no_better(
+  tariff: Tariff,
+  stretch: Stretch,
+  start: Int,
+  hours: Int,
+  departure: Int,
+) {
+  require is_stretch(tariff, stretch, departure) and stretch.start <= start
+  require hours >= 0 and start + 60 * hours < stretch.end + 60
   decreases hours
   claim tickets.best(tariff, start, departure).is_no_worse_than(
-    hours_tally(hours, tariff.hour).plus(tickets.best(tariff, start + 60 * hours, departure))
+    hours_tally(hours, stretch.hour_price).plus(tickets.best(tariff, start + 60 * hours, departure))
   )
 
   if hours > 0 {
-    an_hour_first(tariff, start, departure)
-    hours_are_no_better(tariff, start + 60, hours - 1, departure)
+    an_hour_first(tariff, start, start, departure)
+    tickets.no_choice_is_better(tariff, :hour(start), start, departure)
+    hours_are_no_better(tariff, stretch, start + 60, hours - 1, departure)
   }
 }
 
@@ -118,8 +154,68 @@ proof fn an_offer_first(
   claim tickets.best_with(tariff, ticket, minute, departure) == outcome(tariff, offer, departure)
 }
 
-spec fn offer_is_as_good(tariff: Tariff, offer: Plan?, departure: Int, best: Tally) -> Bool {
-  offer is some(plan) and outcome(tariff, plan, departure).is_no_worse_than(best)
+spec fn an_offer_is_as_good(tariff: Tariff, stretch: Stretch, departure: Int, best: Tally) -> Bool {
+  any offer in stretch.offers() { outcome(tariff, offer, departure).is_no_worse_than(best) }
+}
+
+// For a minute in a stretch, no hour ticket beats both the offers and the one that starts then.
+proof fn other_hours_are_no_better(
+  tariff: Tariff,
+  stretch: Stretch,
+  first: Int,
+  start: Int,
+  departure: Int,
+) {
+  require is_stretch(tariff, stretch, departure) and stretch.start <= start < stretch.end
+  require first <= start < first + 60
+
+  spec other = tickets.best_with(tariff, :hour(first), start, departure)
+  claim an_offer_is_as_good(tariff, stretch, departure, other)
+    or hours_tally(1, stretch.hour_price)
+      .plus(tickets.best(tariff, start + 60, departure))
+      .is_no_worse_than(other)
+
+  an_hour_first(tariff, first, start, departure)
+  cost = tickets.price_of(tariff, :hour(first)) else 0
+  if cost >= stretch.hour_price {
+    tickets.part_costs_no_more(tariff, first + 60, departure, start + 60, departure)
+    return
+  }
+
+  prove is_matched(tariff, stretch.early_hours, stretch.hour_price, first)
+  if stretch.early_hours.first_where(
+    offer => offer.until >= first + 60 and offer.quote.total == cost
+  ) is some(offer) {
+    tickets.part_costs_no_more(tariff, first + 60, departure, offer.until, departure)
+    prove stretch.offers().has(offer)
+    prove outcome(tariff, offer, departure).is_no_worse_than(other)
+  }
+}
+
+// For a minute in a stretch, any day or evening ticket that covers it is one of the offers.
+proof fn other_tickets_are_offered(
+  tariff: Tariff,
+  stretch: Stretch,
+  ticket: Ticket,
+  start: Int,
+  departure: Int,
+) {
+  require is_stretch(tariff, stretch, departure) and stretch.start <= start < stretch.end
+  require tickets.covers(tariff, ticket, start) and ticket is not :hour(_)
+  claim an_offer_is_as_good(
+    tariff,
+    stretch,
+    departure,
+    tickets.best_with(tariff, ticket, start, departure),
+  )
+
+  tickets.is_the_only_one(tariff, ticket, start)
+  offered = if ticket is :day(_) { stretch.day } else { stretch.evening }
+  prove is_offer(tariff, offered, ticket, stretch, departure)
+  if offered is some(offer) {
+    an_offer_first(tariff, offer, ticket, stretch, start, departure)
+    prove stretch.offers().has(offer)
+  }
 }
 
 // From inside a stretch, it's best to buy one of its offers at once, or else hours to its end.
@@ -129,47 +225,58 @@ proof fn best_way_across(tariff: Tariff, stretch: Stretch, start: Int, hours: In
   decreases hours
 
   spec best = tickets.best(tariff, start, departure)
-  claim offer_is_as_good(tariff, stretch.day, departure, best)
-    or offer_is_as_good(tariff, stretch.evening, departure, best)
-    or hours_tally(hours, tariff.hour)
+  claim an_offer_is_as_good(tariff, stretch, departure, best)
+    or hours_tally(hours, stretch.hour_price)
       .plus(tickets.best(tariff, start + 60 * hours, departure))
       .is_no_worse_than(best)
 
   if hours == 0 { return }
-  first = tickets.best_first(tariff, start, departure)
-  if first is :hour(_) {
+  ticket = tickets.best_first(tariff, start, departure)
+  prove best == tickets.best_with(tariff, ticket, start, departure)
+  if ticket is :hour(first) {
+    other_hours_are_no_better(tariff, stretch, first, start, departure)
     best_way_across(tariff, stretch, start + 60, hours - 1, departure)
+  } else {
+    other_tickets_are_offered(tariff, stretch, ticket, start, departure)
   }
 }
 
-spec fn is_bought_after(earlier: Quote, offer: Plan?, plan: Plan) -> Bool {
-  offer is some(later)
-    and plan.until == later.until
-    and plan.quote.tally() == earlier.tally().plus(later.quote.tally())
+spec fn is_bought_after(earlier: Quote, offer: Plan, plan: Plan) -> Bool {
+  plan.until == offer.until and plan.quote.tally() == earlier.tally().plus(offer.quote.tally())
 }
 
-proof fn offers_are_sound(tariff: Tariff, plan: Plan, stretch: Stretch, goal: Goal, longer: Plan) {
-  require is_stretch(tariff, stretch, goal.departure)
-    and is_sound(tariff, plan, stretch.start, goal)
-  require is_bought_after(plan.quote, stretch.day, longer)
-    or is_bought_after(plan.quote, stretch.evening, longer)
-  claim is_sound(tariff, longer, stretch.end, goal)
+// `longer` is each plan topped up with hours, and then each offer bought after the `best` plan.
+spec fn is_crossing(plans: [Plan], stretch: Stretch, best: Quote, longer: [Plan]) -> Bool {
+  longer.size == plans.size + stretch.offers().size
+    and (every i in 0..plans.size {
+      is_topped_up(plans[i], longer[i], stretch.end, stretch.hour_price)
+    })
+    and every i in plans.size..longer.size {
+      is_bought_after(best, stretch.offers()[i - plans.size], longer[i])
+    }
+}
 
-  tickets.part_costs_no_more(tariff, stretch.start, goal.departure, plan.until, goal.departure)
+// Each offer is one of the choices that `best` weighs at the start of the stretch.
+proof fn no_offer_is_better(tariff: Tariff, stretch: Stretch, offer: Plan, departure: Int) {
+  require is_stretch(tariff, stretch, departure) and stretch.offers().has(offer)
+  claim offer.until >= stretch.end
+  claim tickets.best(tariff, stretch.start, departure)
+    .is_no_worse_than(outcome(tariff, offer, departure))
 
-  // Each offer is one of the choices that `best` weighs at the start of the stretch.
-  if stretch.day is some(offer) {
-    day = tickets.day_at(tariff, stretch.start)
-    an_offer_first(tariff, offer, day, stretch, stretch.start, goal.departure)
-    tickets.no_choice_is_better(tariff, day, stretch.start, goal.departure)
+  if stretch.early_hours.has(offer) {
+    an_hour_first(tariff, offer.until - 60, stretch.start, departure)
+    tickets.no_choice_is_better(tariff, :hour(offer.until - 60), stretch.start, departure)
+    return
   }
 
-  // The same goes for the evening.
-  if stretch.evening is some(offer) {
-    evening = tickets.evening_at(tariff, stretch.start)
-    an_offer_first(tariff, offer, evening, stretch, stretch.start, goal.departure)
-    tickets.no_choice_is_better(tariff, evening, stretch.start, goal.departure)
+  ticket = if stretch.day == offer {
+    tickets.day_at(tariff, stretch.start)
+  } else {
+    tickets.evening_at(tariff, stretch.start)
   }
+
+  an_offer_first(tariff, offer, ticket, stretch, stretch.start, departure)
+  tickets.no_choice_is_better(tariff, ticket, stretch.start, departure)
 }
 
 proof fn crossing_keeps_the_goal(
@@ -182,26 +289,25 @@ proof fn crossing_keeps_the_goal(
 ) {
   require is_stretch(tariff, stretch, goal.departure)
     and lead_to(tariff, plans, stretch.start, goal)
-  require is_best_of(plans, best) and plans.size <= longer.size
-  require every i in 0..plans.size { is_topped_up(plans[i], longer[i], stretch.end, tariff.hour) }
-  require every i in plans.size..longer.size {
-    is_bought_after(best, stretch.day, longer[i])
-      or is_bought_after(best, stretch.evening, longer[i])
-  }
-
-  require stretch.day is none or any plan in longer { is_bought_after(best, stretch.day, plan) }
-  require stretch.evening is none
-    or any plan in longer { is_bought_after(best, stretch.evening, plan) }
+  require is_best_of(plans, best) and is_crossing(plans, stretch, best, longer)
   claim lead_to(tariff, longer, stretch.end, goal)
 
   prove every i in 0..longer.size { is_sound(tariff, longer[i], stretch.end, goal) } by {
     if i >= plans.size {
       if plans.find_where(plan => plan.quote == best) is some(at) {
-        offers_are_sound(tariff, plans[at], stretch, goal, longer[i])
+        tickets.part_costs_no_more(
+          tariff,
+          stretch.start,
+          goal.departure,
+          plans[at].until,
+          goal.departure,
+        )
+        no_offer_is_better(tariff, stretch, stretch.offers()[i - plans.size], goal.departure)
       }
     } else if plans[i].until < stretch.end {
       hours_are_no_better(
         tariff,
+        stretch,
         plans[i].until,
         longer[i].quote.hours - plans[i].quote.hours,
         goal.departure,
@@ -218,6 +324,13 @@ proof fn crossing_keeps_the_goal(
         longer[at].quote.hours - plans[at].quote.hours,
         goal.departure,
       )
+
+      rest = tickets.best(tariff, plans[at].until, goal.departure)
+      if stretch.offers()
+            .find_where(offer => outcome(tariff, offer, goal.departure).is_no_worse_than(rest))
+          is some(n) {
+        prove reaches(tariff, longer[plans.size + n], goal)
+      }
     }
   }
 }

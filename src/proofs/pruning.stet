@@ -33,14 +33,8 @@ proof fn crossing_stays_in_reach(
   best: Quote,
   longer: [Plan],
 ) {
-  require is_stretch(tariff, stretch, departure) and plans.size <= longer.size
+  require is_stretch(tariff, stretch, departure) and is_crossing(plans, stretch, best, longer)
   require every plan in plans { ends_in_reach(tariff, plan, stretch.start, departure) }
-  require every i in 0..plans.size { is_topped_up(plans[i], longer[i], stretch.end, tariff.hour) }
-  require every i in plans.size..longer.size {
-    is_bought_after(best, stretch.day, longer[i])
-      or is_bought_after(best, stretch.evening, longer[i])
-  }
-
   claim every plan in longer { ends_in_reach(tariff, plan, stretch.end, departure) }
 }
 

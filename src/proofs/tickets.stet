@@ -21,9 +21,7 @@ pub spec fn tally_of_one(tariff: Tariff, ticket: Ticket) -> Tally {
 }
 
 // The only day ticket, and the only evening ticket, that could cover this minute.
-pub spec fn day_at(tariff: Tariff, minute: Int) -> Ticket {
-  :day(high(tariff, minute).floor_div(1440))
-}
+pub spec fn day_at(tariff: Tariff, minute: Int) -> Ticket { :day(day_of(tariff, minute)) }
 
 pub spec fn evening_at(tariff: Tariff, minute: Int) -> Ticket {
   :evening((high(tariff, minute) - (tariff.evening?.start else 0)).floor_div(1440))
@@ -44,7 +42,7 @@ pub spec fn expiry(tariff: Tariff, ticket: Ticket, start: Int, end: Int) -> Int 
 pub spec fn best(tariff: Tariff, start: Int, end: Int) -> Tally {
   opaque
 
-  decreases (max(end - start, 0), 2)
+  decreases (max(end - start, 0), 3, 0)
 
   if start >= end { return Tally {} }
   best_with(tariff, best_first(tariff, start, end), start, end)
@@ -53,18 +51,34 @@ pub spec fn best(tariff: Tariff, start: Int, end: Int) -> Tally {
 // The best tally for a stay whose first minute is covered by this ticket.
 pub spec fn best_with(tariff: Tariff, ticket: Ticket, start: Int, end: Int) -> Tally {
   require start < end
-  decreases (end - start, 0)
+  decreases (end - start, 0, 0)
 
   tally_of_one(tariff, ticket).plus(best(tariff, expiry(tariff, ticket, start, end), end))
+}
+
+// The best hour ticket for the minute `start`, of those that begin at `first` or later.
+pub spec fn best_hour(tariff: Tariff, first: Int, start: Int, end: Int) -> Ticket {
+  opaque
+
+  require first <= start < end
+  decreases (end - start, 1, start - first)
+  claim result is :hour(minute) and first <= minute <= start
+
+  if first == start { return :hour(first) }
+  later = best_hour(tariff, first + 1, start, end)
+  by_later = best_with(tariff, later, start, end)
+  if by_later.is_no_worse_than(best_with(tariff, :hour(first), start, end)) { return later }
+  :hour(first)
 }
 
 pub spec fn best_first(tariff: Tariff, start: Int, end: Int) -> Ticket {
   opaque
 
   require start < end
-  decreases (end - start, 1)
+  decreases (end - start, 2, 0)
+  claim covers(tariff, result, start)
 
-  hour = Ticket.hour(start)
+  hour = best_hour(tariff, start - 59, start, end)
   evening = evening_at(tariff, start)
   day = day_at(tariff, start)
   by_hour = best_with(tariff, hour, start, end)
@@ -77,16 +91,29 @@ pub spec fn best_first(tariff: Tariff, start: Int, end: Int) -> Ticket {
   if evening_wins { evening } else { hour }
 }
 
-pub spec fn is_choice(tariff: Tariff, ticket: Ticket, minute: Int) -> Bool {
-  covers(tariff, ticket, minute)
-    and (ticket == :hour(minute)
-      or ticket == evening_at(tariff, minute)
-      or ticket == day_at(tariff, minute))
+proof fn no_hour_is_better(tariff: Tariff, first: Int, other: Int, start: Int, end: Int) {
+  require first <= other <= start < end
+  decreases other - first
+  claim best_with(tariff, best_hour(tariff, first, start, end), start, end)
+    .is_no_worse_than(best_with(tariff, :hour(other), start, end))
+
+  if first < other { no_hour_is_better(tariff, first + 1, other, start, end) }
+}
+
+// A day or evening ticket that covers a minute is the only one of its kind that does.
+pub proof fn is_the_only_one(tariff: Tariff, ticket: Ticket, minute: Int) {
+  require covers(tariff, ticket, minute)
+  claim ticket is :hour(_)
+    or ticket == evening_at(tariff, minute)
+    or ticket == day_at(tariff, minute)
 }
 
 pub proof fn no_choice_is_better(tariff: Tariff, ticket: Ticket, start: Int, end: Int) {
-  require start < end and is_choice(tariff, ticket, start)
+  require start < end and covers(tariff, ticket, start)
   claim best(tariff, start, end).is_no_worse_than(best_with(tariff, ticket, start, end))
+
+  is_the_only_one(tariff, ticket, start)
+  if ticket is :hour(first) { no_hour_is_better(tariff, start - 59, first, start, end) }
 }
 
 pub spec fn best_tickets(tariff: Tariff, start: Int, end: Int) -> [Ticket] {
@@ -133,8 +160,7 @@ proof fn covers_between(tariff: Tariff, ticket: Ticket, first: Int, middle: Int,
   clock.high_never_falls(tariff.offset, tariff.changes, middle, last)
 }
 
-// Some ticket covers the first minute. One of the choices costs the same and lasts as long, and
-// the other tickets have to cover the rest.
+// Some ticket covers the first minute, and once it has expired the others have to cover the rest.
 pub proof fn nothing_beats_best(tariff: Tariff, tickets: [Ticket], start: Int, end: Int) {
   require covers_stay(tariff, tickets, start, end)
   decreases tickets.size
@@ -143,8 +169,7 @@ pub proof fn nothing_beats_best(tariff: Tariff, tickets: [Ticket], start: Int, e
   if start >= end { return }
 
   if tickets.find_where(ticket => covers(tariff, ticket, start)) is some(at) {
-    choice = if tickets[at] is :hour(_) { Ticket.hour(start) } else { tickets[at] }
-    next = expiry(tariff, choice, start, end)
+    next = expiry(tariff, tickets[at], start, end)
     prove every minute in next..end { not covers(tariff, tickets[at], minute) } by {
       if covers(tariff, tickets[at], minute) {
         covers_between(tariff, tickets[at], start, next, minute)
@@ -152,11 +177,12 @@ pub proof fn nothing_beats_best(tariff: Tariff, tickets: [Ticket], start: Int, e
     }
 
     nothing_beats_best(tariff, tickets.without(at), next, end)
-    no_choice_is_better(tariff, choice, start, end)
+    no_choice_is_better(tariff, tickets[at], start, end)
   }
 }
 
 pub proof fn total_adds_up(tariff: Tariff, tickets: [Ticket]) {
+  require tariff.calendar.prices.is_empty()
   require every ticket in tickets { price_of(tariff, ticket) is not none }
   decreases tickets.size
 
@@ -165,11 +191,28 @@ pub proof fn total_adds_up(tariff: Tariff, tickets: [Ticket]) {
     == sum.hours * tariff.hour
       + sum.evenings * (tariff.evening?.price else 0)
       + sum.days * (tariff.day else 0)
-  claim sum.total >= tickets.size and sum.hours + sum.evenings + sum.days == tickets.size
 
   if tickets.size > 0 {
     total_adds_up(tariff, tickets[..tickets.size - 1])
     one_more_ticket(tariff, tickets[..tickets.size - 1], tickets[tickets.size - 1], 0, 0, 0)
+  }
+}
+
+// Only a free day's ticket costs nothing.
+pub proof fn only_free_days_cost_nothing(tariff: Tariff, start: Int, end: Int) {
+  decreases max(end - start, 0)
+  claim best(tariff, start, end).total >= 0
+  claim (best(tariff, start, end).total == 0)
+    == every minute in start..end { is_in_free_day(tariff, minute) }
+
+  if start >= end { return }
+
+  first = best_first(tariff, start, end)
+  only_free_days_cost_nothing(tariff, expiry(tariff, first, start, end), end)
+  if is_in_free_day(tariff, start) {
+    day = day_at(tariff, start)
+    only_free_days_cost_nothing(tariff, expiry(tariff, day, start, end), end)
+    no_choice_is_better(tariff, day, start, end)
   }
 }
 
