@@ -178,7 +178,6 @@ fn early_hours(tariff: Tariff, now: Minute, today: Int, todays_price: Price) -> 
   var offers = List<Plan>(), since: TicketMinute = now - minutes_per_hour + 1
   loop {
     invariant now - 60 < since <= now
-    invariant every offer in offers { is_early_hour(tariff, offer, now) }
     invariant every offer in offers { offers[0].until <= offer.until < since + 60 }
     invariant every first in now - 59..since { is_matched(tariff, offers, todays_price, first) }
     decreases now - since

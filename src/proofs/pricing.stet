@@ -135,23 +135,9 @@ proof fn hours_are_no_better(
   )
 
   if hours > 0 {
-    an_hour_first(tariff, start, start, departure)
     tickets.no_choice_is_better(tariff, :hour(start), start, departure)
     hours_are_no_better(tariff, stretch, start + 60, hours - 1, departure)
   }
-}
-
-proof fn an_offer_first(
-  tariff: Tariff,
-  offer: Plan,
-  ticket: Ticket,
-  stretch: Stretch,
-  minute: Int,
-  departure: Int,
-) {
-  require is_offer(tariff, offer, ticket, stretch, departure)
-    and stretch.start <= minute < stretch.end
-  claim tickets.best_with(tariff, ticket, minute, departure) == outcome(tariff, offer, departure)
 }
 
 spec fn an_offer_is_as_good(tariff: Tariff, stretch: Stretch, departure: Int, best: Tally) -> Bool {
@@ -182,13 +168,11 @@ proof fn other_hours_are_no_better(
     return
   }
 
-  prove is_matched(tariff, stretch.early_hours, stretch.hour_price, first)
   if stretch.early_hours.first_where(
     offer => offer.until >= first + 60 and offer.quote.total == cost
   ) is some(offer) {
     tickets.part_costs_no_more(tariff, first + 60, departure, offer.until, departure)
     prove stretch.offers().has(offer)
-    prove outcome(tariff, offer, departure).is_no_worse_than(other)
   }
 }
 
@@ -208,14 +192,6 @@ proof fn other_tickets_are_offered(
     departure,
     tickets.best_with(tariff, ticket, start, departure),
   )
-
-  tickets.is_the_only_one(tariff, ticket, start)
-  offered = if ticket is :day(_) { stretch.day } else { stretch.evening }
-  prove is_offer(tariff, offered, ticket, stretch, departure)
-  if offered is some(offer) {
-    an_offer_first(tariff, offer, ticket, stretch, start, departure)
-    prove stretch.offers().has(offer)
-  }
 }
 
 // From inside a stretch, it's best to buy one of its offers at once, or else hours to its end.
@@ -232,7 +208,6 @@ proof fn best_way_across(tariff: Tariff, stretch: Stretch, start: Int, hours: In
 
   if hours == 0 { return }
   ticket = tickets.best_first(tariff, start, departure)
-  prove best == tickets.best_with(tariff, ticket, start, departure)
   if ticket is :hour(first) {
     other_hours_are_no_better(tariff, stretch, first, start, departure)
     best_way_across(tariff, stretch, start + 60, hours - 1, departure)
@@ -266,17 +241,7 @@ proof fn no_offer_is_better(tariff: Tariff, stretch: Stretch, offer: Plan, depar
   if stretch.early_hours.has(offer) {
     an_hour_first(tariff, offer.until - 60, stretch.start, departure)
     tickets.no_choice_is_better(tariff, :hour(offer.until - 60), stretch.start, departure)
-    return
   }
-
-  ticket = if stretch.day == offer {
-    tickets.day_at(tariff, stretch.start)
-  } else {
-    tickets.evening_at(tariff, stretch.start)
-  }
-
-  an_offer_first(tariff, offer, ticket, stretch, stretch.start, departure)
-  tickets.no_choice_is_better(tariff, ticket, stretch.start, departure)
 }
 
 proof fn crossing_keeps_the_goal(

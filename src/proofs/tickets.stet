@@ -100,19 +100,10 @@ proof fn no_hour_is_better(tariff: Tariff, first: Int, other: Int, start: Int, e
   if first < other { no_hour_is_better(tariff, first + 1, other, start, end) }
 }
 
-// A day or evening ticket that covers a minute is the only one of its kind that does.
-pub proof fn is_the_only_one(tariff: Tariff, ticket: Ticket, minute: Int) {
-  require covers(tariff, ticket, minute)
-  claim ticket is :hour(_)
-    or ticket == evening_at(tariff, minute)
-    or ticket == day_at(tariff, minute)
-}
-
 pub proof fn no_choice_is_better(tariff: Tariff, ticket: Ticket, start: Int, end: Int) {
   require start < end and covers(tariff, ticket, start)
   claim best(tariff, start, end).is_no_worse_than(best_with(tariff, ticket, start, end))
 
-  is_the_only_one(tariff, ticket, start)
   if ticket is :hour(first) { no_hour_is_better(tariff, start - 59, first, start, end) }
 }
 
@@ -192,10 +183,7 @@ pub proof fn total_adds_up(tariff: Tariff, tickets: [Ticket]) {
       + sum.evenings * (tariff.evening?.price else 0)
       + sum.days * (tariff.day else 0)
 
-  if tickets.size > 0 {
-    total_adds_up(tariff, tickets[..tickets.size - 1])
-    one_more_ticket(tariff, tickets[..tickets.size - 1], tickets[tickets.size - 1], 0, 0, 0)
-  }
+  if tickets.size > 0 { total_adds_up(tariff, tickets[..tickets.size - 1]) }
 }
 
 // Only a free day's ticket costs nothing.
@@ -212,6 +200,8 @@ pub proof fn only_free_days_cost_nothing(tariff: Tariff, start: Int, end: Int) {
   if is_in_free_day(tariff, start) {
     day = day_at(tariff, start)
     only_free_days_cost_nothing(tariff, expiry(tariff, day, start, end), end)
+
+    // The best tickets cost no more than those that begin with the free one.
     no_choice_is_better(tariff, day, start, end)
   }
 }
