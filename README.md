@@ -49,8 +49,8 @@ million years of 1970. The functions accept little more than that.
 
 **The tariff.** Whatever bytes the file holds, up to its size limit:
 
-- They're accepted exactly when they have no mistake, and the tariff is then just what they say. Each
-  day has the prices that its `on` lines give it, and no others.
+- They're accepted exactly when they have no mistake, and the tariff is then just what they say.
+  Each day has the prices that its `on` lines give it, and no others.
 - Otherwise the reader finds the first bad line and its word, or the required line that's absent.
 - No stay is read, and nothing goes to standard output, until a good tariff has been read.
 

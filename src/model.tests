@@ -1,5 +1,5 @@
 // A slow, plain version of the rules, which works a minute at a time, and cases to try it on.
-// It's written from SPEC.md, and calls none of the program's functions.
+// It's written from SPEC.md, and only calls the program's functions to make those cases.
 import random
 import ./calendar { Calendar, Days, Form, Kind, Slot }
 import ./clock { Change }
