@@ -75,4 +75,4 @@ pub inline fn Calendar.hour_price(self, day: Int, plain: Price) -> Price {
 }
 
 // Day 4 was a Monday.
-fn weekday(day: Int) -> Int { (day.floor_mod(7) - 4).floor_mod(7) }
+pub fn weekday(day: Int) -> Int { (day.floor_mod(7) - 4).floor_mod(7) }
