@@ -11,8 +11,8 @@ pub const max_offset = 14 * minutes_per_hour
 pub const max_minute = 1 << 40
 pub type Minute = Int where -max_minute <= it <= max_minute
 
-// An hour ticket may start before the stay does.
-pub type TicketMinute = Int where -max_minute - minutes_per_hour < it <= max_minute
+// Up to a day before a Minute. An hour ticket may start before the stay does, and R18 looks back.
+pub type EarlyMinute = Int where -max_minute - minutes_per_day <= it <= max_minute
 
 // Minutes ahead of UTC.
 pub type Offset = Int where -max_offset <= it <= max_offset
@@ -45,7 +45,7 @@ pub spec fn high(offset: Offset, changes: Changes, minute: Int) -> Int {
 }
 
 // Returns the high reading: the greatest reading of any minute at or before `minute`.
-pub fn high_reading(offset: Offset, changes: Changes, minute: TicketMinute) -> Int {
+pub fn high_reading(offset: Offset, changes: Changes, minute: EarlyMinute) -> Int {
   // P3: no minute so far has a greater reading, and one of them has this one.
   claim every earlier: Int {
     if earlier <= minute { reading(offset, changes, earlier) <= result }
@@ -83,7 +83,7 @@ pub fn high_reading(offset: Offset, changes: Changes, minute: TicketMinute) -> I
 pub fn first_minute_reading(
   offset: Offset,
   changes: Changes,
-  start: TicketMinute,
+  start: EarlyMinute,
   target: Int,
 ) -> Int {
   require -2 * max_minute <= target <= 2 * max_minute

@@ -3,6 +3,7 @@
 // They're kept apart from the prices, so that neither kind of line slows the use of the other.
 import ./calendar { Days, Form, weekday }
 import ./tariff { FreeMinutes }
+import ./tickets { free_minutes_on }
 
 // A day number or a weekday, as one form of DAYS names it.
 pub data FreeSlot { form: Form, number: Int }
@@ -34,6 +35,8 @@ pub fn FreeCalendar.set(edit self, days: Days, minutes: FreeMinutes) {
 
 // `plain` is the plain line's free minutes.
 pub fn FreeCalendar.minutes_on(self, day: Int, plain: FreeMinutes) -> FreeMinutes {
+  claim result == free_minutes_on(self, day, plain)
+
   @minutes.get(FreeSlot { form: :date, number: day })
     else @minutes.get(FreeSlot { form: :span, number: day })
     else @minutes.get(FreeSlot { form: :weekdays, number: weekday(day) })

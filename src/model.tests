@@ -3,6 +3,7 @@
 import random
 import ./calendar { Calendar, Days, Form, Kind, Slot }
 import ./clock { Change }
+import ./free_calendar { FreeSlot }
 import ./pricing { Quote }
 import ./tariff { Evening, Tariff }
 
@@ -26,7 +27,7 @@ pub fn high_readings(tariff: Tariff, start: Int, end: Int) -> List<Int> {
   highs
 }
 
-// Each line that applies overrules those of lower rank. 1970-01-01 was a Thursday.
+// Each line that applies overrules those of lower rank.
 pub fn price_on(tariff: Tariff, kind: Kind, day: Int) -> Int? {
   var found: Int? = match kind {
     :hour => tariff.hour
@@ -34,19 +35,43 @@ pub fn price_on(tariff: Tariff, kind: Kind, day: Int) -> Int? {
     :day => tariff.day
   }
 
-  weekday = [3, 4, 5, 6, 0, 1, 2][day.floor_mod(7)]
-  for (form, number) in [(Form.weekdays, weekday), (Form.span, day), (Form.date, day)] {
+  for (form, number) in names_of(day) {
     if tariff.calendar.prices.get(Slot { kind, form, number }) is some(set) { found = set }
   }
 
   found
 }
 
+fn free_minutes_on(tariff: Tariff, day: Int) -> Int {
+  var found: Int = tariff.free
+  for (form, number) in names_of(day) {
+    if tariff.free_calendar.minutes.get(FreeSlot { form, number }) is some(set) { found = set }
+  }
+
+  found
+}
+
+// From the lowest rank to the highest. 1970-01-01 was a Thursday.
+fn names_of(day: Int) -> List<(Form, Int)> {
+  weekday = [3, 4, 5, 6, 0, 1, 2][day.floor_mod(7)]
+  [(Form.weekdays, weekday), (Form.span, day), (Form.date, day)]
+}
+
+// `is_free[n]` is whether a stay that arrived n minutes earlier would be within its free minutes.
+pub fn price(tariff: Tariff, arrival: Int, departure: Int) -> Quote {
+  var is_free = List<Bool>()
+  for early, high in high_readings(tariff, arrival - 1440, arrival + 1).reversed() {
+    is_free.push(departure - (arrival - early) <= free_minutes_on(tariff, day_of(high)))
+  }
+
+  if is_free[0] { return Quote {} }
+  quote = best_cover(tariff, arrival, departure)
+  if quote.total > 0 and is_free.has(true) { Quote {} } else { quote }
+}
+
 // `best[n]` covers the first n minutes. Some ticket covers the last of them, and the other tickets
 // cover all that comes before that one starts.
-pub fn price(tariff: Tariff, arrival: Int, departure: Int) -> Quote {
-  if departure - arrival <= tariff.free { return Quote {} }
-
+fn best_cover(tariff: Tariff, arrival: Int, departure: Int) -> Quote {
   highs = high_readings(tariff, arrival, departure)
   hour_prices = high_readings(tariff, arrival - 59, departure)
     .map(high => price_on(tariff, :hour, day_of(high)) else panic("an hour is always sold"))
@@ -165,6 +190,21 @@ pub fn random_calendar_case(seed: u64, around: Int) -> Case {
     midnight = highs.find_where(high => day_of(high) != day_of(highs[0])) else panic("a day ends")
     case.arrival += midnight - 70 + rng.below(140)
     case.departure = case.arrival + rng.below(200)
+  }
+
+  case
+}
+
+// The same, with other free minutes on some of those days too.
+pub fn random_free_case(seed: u64, around: Int) -> Case {
+  var case = random_calendar_case(seed, around), rng = random.new(seed ^ 0xf4ee)
+  length = case.departure - case.arrival
+  for _ in 0..rng.below(12) {
+    form = Form.all[rng.below(3)]
+    number = if form is :weekdays { rng.below(7) } else { day_of(around) - 2 + rng.below(6) }
+    near_fit = (length - 5 + rng.below(80)).clamp(0, 1440)
+    minutes = [0, 1440, rng.below(1441), near_fit][rng.below(4)]
+    case.tariff.free_calendar.set(Days { form, numbers: [number] }, minutes)
   }
 
   case

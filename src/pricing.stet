@@ -6,9 +6,9 @@
 part proofs/pricing, proofs/pruning
 
 import ./clock {
-  Minute, TicketMinute, first_minute_reading, high_reading, minutes_per_day, minutes_per_hour,
+  Minute, EarlyMinute, first_minute_reading, high_reading, minutes_per_day, minutes_per_hour,
 }
-import ./tariff { Price, Tariff, max_price }
+import ./tariff { Price, Tariff, max_free_minutes, max_price }
 import ./tickets { Purchase, Tally, Ticket, covers_stay, high, tally }
 
 // No plan has more than a ticket for each minute of its stay.
@@ -38,7 +38,7 @@ data Stretch {
 // Prices the minutes from `arrival` to `departure - 1`.
 pub fn price(tariff: Tariff, arrival: Minute, departure: Minute) -> Quote {
   require arrival <= departure
-  spec is_free = departure - arrival <= tariff.free
+  spec is_free = tickets.needs_no_ticket(tariff, arrival, departure)
 
   // P1: the quote is for tickets that cover the stay, and its total is what they cost.
   claim is_free or any bought: Purchase {
@@ -62,9 +62,8 @@ pub fn price(tariff: Tariff, arrival: Minute, departure: Minute) -> Quote {
     tickets.nothing_beats_best(tariff, rival.tickets, arrival, departure)
   }
 
-  // P2 and R8: a stay costs nothing just when it's within the free minutes, or all in free days.
-  claim (result.total == 0)
-    == (is_free or every minute in arrival..departure { tickets.is_in_free_day(tariff, minute) })
+  // P2 and R8: a stay costs nothing just when it needs no ticket, or is all in free days.
+  claim (result.total == 0) == (is_free or tickets.is_all_in_free_days(tariff, arrival, departure))
   claim if is_free {
     result == Quote {}
   } else {
@@ -74,7 +73,7 @@ pub fn price(tariff: Tariff, arrival: Minute, departure: Minute) -> Quote {
   claim never panics
   claim terminates
 
-  if departure - arrival <= tariff.free { return Quote {} }
+  if departure - arrival <= free_minutes(tariff, arrival) { return Quote {} }
 
   spec goal = Goal { departure, best: tickets.best(tariff, arrival, departure) }
   var plans: List<Plan> = [Plan { quote: Quote {}, until: arrival }], now: Minute = arrival
@@ -104,7 +103,9 @@ pub fn price(tariff: Tariff, arrival: Minute, departure: Minute) -> Quote {
     if tariff.calendar.prices.is_empty() { tickets.total_adds_up(tariff, best.tickets) }
   }
 
-  best_quote(plans)
+  quote = best_quote(plans)
+  if quote.total > 0 and is_free_if_earlier(tariff, arrival, departure) { return Quote {} }
+  quote
 }
 
 // P2 and P4: leaving later or arriving earlier never costs less.
@@ -120,6 +121,32 @@ pub proof fn longer_never_costs_less(
 
   // The tickets for the longer stay would cover the shorter one too.
   tickets.part_costs_no_more(tariff, earlier, later, arrival, departure)
+}
+
+// Returns the free minutes of the day that `arrival` is in (R17).
+inline fn free_minutes(tariff: Tariff, arrival: Minute) -> Int {
+  if tariff.free_calendar.is_empty() { return tariff.free }
+  day = high_reading(tariff.offset, tariff.changes, arrival).floor_div(minutes_per_day)
+  tariff.free_calendar.minutes_on(day, tariff.free)
+}
+
+// Returns whether an earlier arrival would make this stay, which is past its own free minutes, free
+// (R18). Of each day's minutes, only the last needs trying.
+inline fn is_free_if_earlier(tariff: Tariff, arrival: Minute, departure: Minute) -> Bool {
+  proved require not tickets.is_within_free_minutes(tariff, arrival, departure)
+  claim result == tickets.is_free_if_earlier(tariff, arrival, departure)
+  claim terminates
+
+  if tariff.free_calendar.is_empty() { return false }
+
+  var since: EarlyMinute = departure - max_free_minutes
+  while since < arrival {
+    day = high_reading(tariff.offset, tariff.changes, since).floor_div(minutes_per_day)
+    since = minute_reaching(tariff, (day + 1) * minutes_per_day, since, arrival)
+    if departure - (since - 1) <= tariff.free_calendar.minutes_on(day, tariff.free) { return true }
+  }
+
+  false
 }
 
 // Returns the stretch that begins at `now`. Nothing in it goes past `departure`.
@@ -175,7 +202,7 @@ fn early_hours(tariff: Tariff, now: Minute, today: Int, todays_price: Price) -> 
   claim every offer in result { result[0].until <= offer.until }
   claim terminates
 
-  var offers = List<Plan>(), since: TicketMinute = now - minutes_per_hour + 1
+  var offers = List<Plan>(), since: EarlyMinute = now - minutes_per_hour + 1
   loop {
     invariant now - 60 < since <= now
     invariant every offer in offers { offers[0].until <= offer.until < since + 60 }
@@ -202,7 +229,7 @@ fn early_hours(tariff: Tariff, now: Minute, today: Int, todays_price: Price) -> 
 
 // Returns the minute after `now` at which the high reading reaches `target`, or `limit` if that
 // comes first.
-fn minute_reaching(tariff: Tariff, target: Int, now: TicketMinute, limit: Minute) -> TicketMinute {
+fn minute_reaching(tariff: Tariff, target: Int, now: EarlyMinute, limit: Minute) -> EarlyMinute {
   proved require now < limit and high(tariff, now) < target <= high(tariff, now) + minutes_per_day
   claim now < result <= limit and (result == limit or high(tariff, result) >= target)
   claim every minute in now..result { high(tariff, now) <= high(tariff, minute) < target }

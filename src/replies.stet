@@ -22,9 +22,9 @@ pub spec fn verdict(line: [u8]) -> Verdict {
   :stay(arrival, departure)
 }
 
-// R8 and R9. `pricing.price` claims that its quote is both `best` and the cheapest cover.
+// R8, R9 and R18. `pricing.price` claims that its quote is both `best` and the cheapest cover.
 pub spec fn charge(tariff: Tariff, arrival: Int, departure: Int) -> Tally {
-  if departure - arrival <= tariff.free {
+  if tickets.needs_no_ticket(tariff, arrival, departure) {
     Tally {}
   } else {
     tickets.best(tariff, arrival, departure)

@@ -1,4 +1,5 @@
-// What each ticket covers and costs, and which set of them wins (R4 to R9, R12 to R15).
+// What each ticket covers and costs, and which set of them wins (R4 to R9, R12 to R15), and
+// which stays need none (R17 and R18).
 //
 // Only claims use these definitions. They follow the words of SPEC.md, and share no code or
 // constant with the search that they judge.
@@ -6,6 +7,7 @@ part proofs/tickets
 
 import ./calendar { Calendar, Form, Kind, Slot }
 import ./clock
+import ./free_calendar { FreeCalendar, FreeSlot }
 import ./tariff { Tariff }
 
 // An hour ticket has its first minute, and the others have a day number.
@@ -74,6 +76,47 @@ pub spec fn covers(tariff: Tariff, ticket: Ticket, minute: Int) -> Bool {
 
 pub spec fn is_in_free_day(tariff: Tariff, minute: Int) -> Bool {
   price_of(tariff, :day(day_of(tariff, minute))) == 0
+}
+
+pub spec fn is_all_in_free_days(tariff: Tariff, arrival: Int, departure: Int) -> Bool {
+  every minute in arrival..departure { is_in_free_day(tariff, minute) }
+}
+
+// The free minutes that an `on` line sets, if one does.
+pub spec fn on_free(calendar: FreeCalendar, form: Form, number: Int) -> Int? {
+  if not (Int.min_value() <= number <= Int.max_value()) { return none }
+  calendar.minutes.get(FreeSlot { form, number })
+}
+
+// The lines are ranked as they are for prices.
+pub spec fn free_minutes_on(calendar: FreeCalendar, day: Int, plain: Int) -> Int {
+  opaque
+
+  claim if calendar.minutes.is_empty() { result == plain }
+  claim result == plain or 0 <= result <= 1440
+
+  if on_free(calendar, :date, day) is some(minutes) { return minutes }
+  if on_free(calendar, :span, day) is some(minutes) { return minutes }
+  if on_free(calendar, :weekdays, (day + 3).floor_mod(7)) is some(minutes) { return minutes }
+  plain
+}
+
+// R17: a stay has the free minutes of the day that it arrives in.
+pub spec fn is_within_free_minutes(tariff: Tariff, arrival: Int, departure: Int) -> Bool {
+  departure - arrival <= free_minutes_on(tariff.free_calendar, day_of(tariff, arrival), tariff.free)
+}
+
+pub spec fn is_free_if_earlier(tariff: Tariff, arrival: Int, departure: Int) -> Bool {
+  any earlier: Int {
+    earlier < arrival and is_within_free_minutes(tariff, earlier, departure)
+  }
+}
+
+// R8 and R18. A stay that's all in free days costs nothing anyway, so R18 leaves it its tickets.
+pub spec fn needs_no_ticket(tariff: Tariff, arrival: Int, departure: Int) -> Bool {
+  is_within_free_minutes(tariff, arrival, departure)
+    or (is_free_if_earlier(tariff, arrival, departure)
+      and not is_all_in_free_days(tariff, arrival, departure))
 }
 
 // The tickets are all on sale, and together cover each minute from `arrival` to `departure - 1`.
