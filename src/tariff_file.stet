@@ -5,6 +5,7 @@ import ./calendar { Calendar, DayPrice, Kind, is_allowed }
 import ./clock { Change, Changes, Offset }
 import ./fields
 import ./forms
+import ./free_calendar { FreeCalendar }
 import ./tariff { Evening, FreeMinutes, Price, Tariff }
 import ./tariff_rules as rules { Entry }
 
@@ -49,6 +50,7 @@ type Draft {
   offset: Offset? = none,
   changes: Changes = [],
   calendar: Calendar = Calendar(),
+  free_calendar: FreeCalendar = FreeCalendar(),
   on_line_count: OnLineCount = 0,
   needs_evening: Bool = false,
 }
@@ -100,6 +102,7 @@ pub fn parse(text: [u8]) -> Tariff {
     offset,
     changes: draft.changes,
     calendar: draft.calendar,
+    free_calendar: draft.free_calendar,
   }
 }
 
@@ -126,10 +129,7 @@ fn Draft.add_line(edit self, line: [u8], earlier: ProofOnly<List<Entry>>) {
     :hour => set_once(edit @hour, parse_price(values[0]))
     :day => set_once(edit @day, parse_price(values[0]))
     :offset => set_once(edit @offset, well_formed(fields.parse_offset(values[0])))
-    :free => {
-      minutes = well_formed(fields.parse_number(values[0]))
-      set_once(edit @free, FreeMinutes.of(minutes) else fail Mistake.range)
-    }
+    :free => set_once(edit @free, parse_minutes(values[0]))
     :evening => {
       start = well_formed(fields.parse_clock(values[1]))
       end = well_formed(fields.parse_clock(values[2]))
@@ -141,6 +141,14 @@ fn Draft.add_line(edit self, line: [u8], earlier: ProofOnly<List<Entry>>) {
       if @changes.size == max_changes { fail Mistake.range }
       if @changes.last() is some(last) and at <= last.at { fail Mistake.order }
       @changes.push(Change { at, offset })
+    }
+    :on if values[1] == "free" => {
+      days = well_formed(fields.parse_days(values[0]))
+      minutes = parse_minutes(values[2])
+      if days.numbers.is_empty() or @on_line_count == max_on_lines { fail Mistake.range }
+      if @free_calendar.has_any(days) { fail Mistake.repeated }
+      @free_calendar.set(days, minutes)
+      @on_line_count += 1
     }
     :on => {
       days = well_formed(fields.parse_days(values[0]))
@@ -157,6 +165,10 @@ fn Draft.add_line(edit self, line: [u8], earlier: ProofOnly<List<Entry>>) {
 
 fn parse_price(field: [u8]) -> Price {
   Price.of(well_formed(fields.parse_number(field))) else fail Mistake.range
+}
+
+fn parse_minutes(field: [u8]) -> FreeMinutes {
+  FreeMinutes.of(well_formed(fields.parse_number(field))) else fail Mistake.range
 }
 
 // Returns none for a ticket that isn't sold.

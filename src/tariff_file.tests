@@ -83,7 +83,7 @@ test "an `on` line sets one kind's price on each of its days" {
 
 test "a bad `on` line gets the first word that applies" {
   expect mistake_in(each("on", "on x", "on x y")) == "missing"
-  expect mistake_in(each("on sun day 1 1", "on sun free 1", "on sun,sun hour 0", "on sun day None"))
+  expect mistake_in(each("on sun day 1 1", "on sun week 1", "on sun,sun hour 0", "on sun day None"))
     == "malformed"
   expect mistake_in(each("on sun hour none", "on 2025-01-02/2025-01-01 hour none")) == "malformed"
   expect mistake_in(each("on sun hour 0", "on sun evening 0", "on sun day 1000001")) == "range"
@@ -109,6 +109,46 @@ test "the 1,001st `on` line is out of range, even if it's repeated too" {
   expect complaint(text) == "none"
   expect complaint(text + "on {each("sun", "2000-01-10")} hour 1") == "tariff 1003: range"
   expect complaint(text + "on sun hour none") == "tariff 1003: malformed"
+}
+
+test "an `on` line for `free` sets the free minutes of each of its days, and no price" {
+  text = "on sun,sat free 0120\nhour 1\non 2000-01-01/2000-01-02 free 1440\noffset Z\n"
+    + "on 2000-01-01 free 0"
+  var free_calendar = FreeCalendar()
+  free_calendar.set(calendar.Days { form: :weekdays, numbers: [5, 6] }, 120)
+  free_calendar.set(calendar.Days { form: :span, numbers: [10_957, 10_958] }, 1440)
+  free_calendar.set(calendar.Days { form: :date, numbers: [10_957] }, 0)
+  expect parse(text) == Tariff { hour: 1, offset: 0, free_calendar }
+}
+
+test "a bad `on` line for `free` gets the first word that applies" {
+  expect mistake_in(each("on sun free", "on x free")) == "missing"
+  expect mistake_in(each("on sun free 1 1", "on sun Free 1", "on x free 1441")) == "malformed"
+  expect mistake_in("on {each("sun", "2025-01-02/2025-01-01")} free none") == "malformed"
+  expect mistake_in(each("on sun free 1441", "on 2025-01-02/2025-01-01 free 1")) == "range"
+}
+
+test "an `on` line for `free` only repeats another, in the same form, that names one of its days" {
+  text = "hour 1\noffset Z\non sat,sun free 0\non 2025-07-04 free 1\n"
+    + "on 2025-07-02/2025-07-05 free 1\non fri day 1\n"
+  days = each("mon,sun", "2025-07-04", "2025-07-05/2025-07-05", "2025-07-01/2025-07-31")
+  expect complaint(text + "on {days} free {each(0, 1)}") == "tariff 7: repeated"
+  expect complaint(text + "on {days} free 1441") == "tariff 7: range"
+  expect complaint(text + "on {days} {each("hour", "day")} 1") == "none"
+  expect complaint(text + "on {each("fri", "2025-07-05", "2025-07-06/2025-07-09")} free 1")
+    == "none"
+}
+
+test "lines for `free` and for prices count towards the same 1,000" {
+  var text = "hour 1\noffset Z\n"
+  for n in 0..1000 {
+    text += "on {2000 + n / 10}-01-1{n % 10} {["free", "day"][n % 2]} 1\n"
+  }
+
+  expect complaint(text) == "none"
+  expect complaint(text + "on {each("sun", "2000-01-10")} {each("free", "hour")} 1")
+    == "tariff 1003: range"
+  expect complaint(text + "on sun free none") == "tariff 1003: malformed"
 }
 
 test "an `on` line for evenings needs a plain one, which is asked for last" {

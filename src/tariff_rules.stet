@@ -4,6 +4,7 @@
 // constant with the reader that they judge.
 import ./calendar { Calendar, Form, Kind, Slot }
 import ./forms
+import ./free_calendar { FreeCalendar, FreeSlot }
 import ./tariff { Tariff }
 
 // What a line says, taken alone.
@@ -18,6 +19,7 @@ pub spec type Entry =
   | offset(Int)
   | change(at: Int, offset: Int)
   | on(days: forms.Days, kind: Kind, price: Int?)
+  | on_free(days: forms.Days, minutes: Int)
 
 pub spec fn entry(line: [u8]) -> Entry {
   opaque
@@ -55,6 +57,10 @@ pub spec fn setting(fields: [[u8]]) -> Entry? {
     return :evening(try forms.number(first), try forms.clock(second), try forms.clock(third))
   }
 
+  if second == "free" {
+    return :on_free(try forms.days(first), try forms.number(third))
+  }
+
   if third == "none" and second != "hour" {
     return :on(try forms.days(first), try kind_named(second), none)
   }
@@ -75,7 +81,10 @@ pub spec fn days(all: [Entry]) -> [Entry] { all.filter(each => each is :day(_)) 
 pub spec fn frees(all: [Entry]) -> [Entry] { all.filter(each => each is :free(_)) }
 pub spec fn offsets(all: [Entry]) -> [Entry] { all.filter(each => each is :offset(_)) }
 pub spec fn changes(all: [Entry]) -> [Entry] { all.filter(each => each is :change(_, _)) }
-pub spec fn on_lines(all: [Entry]) -> [Entry] { all.filter(each => each is :on(_, _, _)) }
+
+pub spec fn on_lines(all: [Entry]) -> [Entry] {
+  all.filter(each => each is :on(_, _, _) | :on_free(_, _))
+}
 
 pub spec fn has_on_evening(all: [Entry]) -> Bool { all.any(each => each is :on(_, :evening, _)) }
 
@@ -92,6 +101,17 @@ pub spec fn on_price(all: [Entry], kind: Kind, form: Form, day: Int) -> Int?? {
   }
 
   on_price(all[..all.size - 1], kind, form, day)
+}
+
+// The MINUTES in the `on` line for `free` that names this day in this form, if there is one.
+pub spec fn on_minutes(all: [Entry], form: Form, day: Int) -> Int? {
+  decreases all.size
+
+  if (try all.last()) is :on_free(days, minutes) and days.form == form and days.numbers.has(day) {
+    return minutes
+  }
+
+  on_minutes(all[..all.size - 1], form, day)
 }
 
 // The word for what's wrong with a line that follows the `earlier` ones, or none if it's good.
@@ -115,6 +135,15 @@ pub spec fn mistake(earlier: [Entry], line: Entry) -> [u8]? {
       if price is some(amount) and not (least <= amount <= 1_000_000) { return "range" }
       if days.numbers.size == 0 or on_lines(earlier).size >= 1000 { return "range" }
       if any day in days.numbers { on_price(earlier, kind, days.form, day) is not none } {
+        return "repeated"
+      }
+
+      none
+    }
+    :on_free(days, minutes) => {
+      if not (0 <= minutes <= 1440) { return "range" }
+      if days.numbers.size == 0 or on_lines(earlier).size >= 1000 { return "range" }
+      if any day in days.numbers { on_minutes(earlier, days.form, day) is not none } {
         return "repeated"
       }
 
@@ -148,6 +177,13 @@ pub spec fn fill(all: [Entry], calendar: Calendar) -> Bool {
   }
 }
 
+// The calendar has just the free minutes that the `on` lines set.
+pub spec fn fill_free(all: [Entry], calendar: FreeCalendar) -> Bool {
+  every slot: FreeSlot {
+    calendar.minutes.get(slot) == on_minutes(all, slot.form, slot.number)
+  }
+}
+
 // The file has no mistake, and the tariff has just what its lines say.
 pub spec fn spells(text: [u8], tariff: Tariff) -> Bool {
   all = entries(forms.lines(text))
@@ -160,5 +196,6 @@ pub spec fn spells(text: [u8], tariff: Tariff) -> Bool {
     and offsets(all) == [:offset(tariff.offset)]
     and changes(all) == tariff.changes.map(change => Entry.change(change.at, change.offset))
     and fill(all, tariff.calendar)
+    and fill_free(all, tariff.free_calendar)
     and (evenings(all).size > 0 or not has_on_evening(all))
 }
