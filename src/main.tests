@@ -14,6 +14,7 @@ fn stopped(message: Str) -> CommandResult { CommandResult { exit_code: 2, stderr
 const hourly = "hour 250\noffset Z\n"
 const city = "hour 250\nevening 600 18:00 06:00\nday 1500\noffset +01:00\n"
 const summer_time = "change 2025-03-30T01:00Z +02:00\nchange 2025-10-26T01:00Z +01:00\n"
+const shoppers = city + "free 10\n" + summer_time + "on sat,sun free 120\n"
 const one_hour = "2025-01-15T09:00Z 2025-01-15T10:00Z\n"
 
 test "example: the free minutes and hour tickets" with scenarios {
@@ -213,6 +214,91 @@ test "example: a free hour" with scenarios {
 test "example: evening prices with no plain evening line" with scenarios {
   tariff = "hour 250\noffset Z\non sat evening 400\n"
   expect_run(tariff, one_hour, stopped("tariff: missing evening"))
+}
+
+test "example: two free hours at weekends" with scenarios {
+  input = "2025-01-18T10:00+01:00 2025-01-18T12:00+01:00\n"
+    + "2025-01-18T10:00+01:00 2025-01-18T12:01+01:00\n"
+    + "2025-01-15T10:00+01:00 2025-01-15T12:00+01:00\n"
+    + "2025-01-15T10:00+01:00 2025-01-15T10:10+01:00\n"
+    + "2025-01-19T09:00+01:00 2025-01-19T15:00+01:00\n"
+  stdout = "0 0 0 0\n750 3 0 0\n500 2 0 0\n0 0 0 0\n1500 0 0 1\n"
+  expect_run(shoppers, input, CommandResult { stdout })
+}
+
+test "example: the free minutes go by the site's day of arrival" with scenarios {
+  input = "2025-01-17T23:30+01:00 2025-01-18T00:30+01:00\n"
+    + "2025-01-17T23:59+01:00 2025-01-18T01:59+01:00\n"
+    + "2025-01-18T00:00+01:00 2025-01-18T02:00+01:00\n"
+    + "2025-01-17T23:00Z 2025-01-18T01:00Z\n"
+    + "2025-01-18T00:30+03:00 2025-01-18T01:20+03:00\n"
+    + "2025-01-18T23:30+01:00 2025-01-19T01:00+01:00\n"
+  stdout = "250 1 0 0\n500 2 0 0\n0 0 0 0\n0 0 0 0\n250 1 0 0\n0 0 0 0\n"
+  expect_run(shoppers, input, CommandResult { stdout })
+}
+
+test "example: free minutes for a season, with dates that outrank it" with scenarios {
+  tariff = city
+    + "free 10\n"
+    + summer_time
+    + "on 2025-12-20 free 0\non sat,sun free 120\n"
+    + "on 2025-12-01/2025-12-24 free 30\non 2025-12-14 free 240\n"
+  input = "2025-11-29T10:00+01:00 2025-11-29T12:00+01:00\n"
+    + "2025-12-06T10:00+01:00 2025-12-06T10:30+01:00\n"
+    + "2025-12-06T10:00+01:00 2025-12-06T10:31+01:00\n"
+    + "2025-12-24T10:00+01:00 2025-12-24T10:30+01:00\n"
+    + "2025-12-25T10:00+01:00 2025-12-25T10:30+01:00\n"
+    + "2025-12-14T10:00+01:00 2025-12-14T14:00+01:00\n"
+    + "2025-12-20T10:00+01:00 2025-12-20T10:01+01:00\n"
+    + "2025-12-20T10:00+01:00 2025-12-20T10:00+01:00\n"
+  stdout = "0 0 0 0\n0 0 0 0\n250 1 0 0\n0 0 0 0\n250 1 0 0\n0 0 0 0\n250 1 0 0\n0 0 0 0\n"
+  expect_run(tariff, input, CommandResult { stdout })
+}
+
+test "example: free minutes with no plain line, beside prices for the same days" with scenarios {
+  tariff = "hour 250\noffset Z\non sat,sun free 60\non sat,sun hour 100\non sun day 0\n"
+  input = "2025-01-18T10:00Z 2025-01-18T11:00Z\n"
+    + "2025-01-18T10:00Z 2025-01-18T11:01Z\n"
+    + "2025-01-19T10:00Z 2025-01-19T11:00Z\n"
+    + "2025-01-19T10:00Z 2025-01-19T11:01Z\n"
+    + "2025-01-20T10:00Z 2025-01-20T10:01Z\n"
+  stdout = "0 0 0 0\n200 2 0 0\n0 0 0 0\n0 0 0 1\n250 1 0 0\n"
+  expect_run(tariff, input, CommandResult { stdout })
+}
+
+test "example: weekend free minutes when the clocks change" with scenarios {
+  input = "2025-03-30T01:00+01:00 2025-03-30T04:00+02:00\n"
+    + "2025-10-26T01:30+02:00 2025-10-26T02:30+01:00\n"
+    + "2025-10-26T01:30+02:00 2025-10-26T02:31+01:00\n"
+    + "2025-07-04T22:00Z 2025-07-05T00:00Z\n"
+  stdout = "0 0 0 0\n0 0 0 0\n600 0 1 0\n0 0 0 0\n"
+  expect_run(shoppers, input, CommandResult { stdout })
+}
+
+test "example: too many free minutes" with scenarios {
+  tariff = "hour 250\noffset Z\non sat free 1440\non sun free 1441\n"
+  input = "2025-01-19T10:00Z 2025-01-19T11:00Z\n"
+  expect_run(tariff, input, stopped("tariff 4: range"))
+}
+
+test "example: free minutes twice for one weekday" with scenarios {
+  tariff = "hour 250\noffset Z\non sat,sun free 120\non sun hour 100\non sun,mon free 120\n"
+  input = "2025-01-19T10:00Z 2025-01-19T11:00Z\n"
+  expect_run(tariff, input, stopped("tariff 5: repeated"))
+}
+
+test "example: free minutes can't be `none`" with scenarios {
+  tariff = "hour 250\noffset Z\non sun free none\n"
+  input = "2025-01-19T10:00Z 2025-01-19T11:00Z\n"
+  expect_run(tariff, input, stopped("tariff 3: malformed"))
+}
+
+test "arriving on Monday costs no more than arriving on Sunday night (R18)" with scenarios {
+  input = "2025-01-19T23:30+01:00 2025-01-20T01:00+01:00\n"
+    + "2025-01-20T00:10+01:00 2025-01-20T01:00+01:00\n"
+    + "2025-01-20T01:00+01:00 2025-01-20T01:59+01:00\n"
+    + "2025-01-20T01:00+01:00 2025-01-20T02:00+01:00\n"
+  expect_run(shoppers, input, CommandResult { stdout: "0 0 0 0\n0 0 0 0\n0 0 0 0\n250 1 0 0\n" })
 }
 
 test "there's exactly one argument, and it's a path" with scenarios {

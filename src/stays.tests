@@ -87,7 +87,8 @@ fn written(instant: Int, offset: Int) -> Text {
 test "the offsets that a stay is written in don't matter (P6)" (seed: u64) {
   var rng = random.new(seed)
   day = 10_970 + rng.below(36_500)  // Some day from 2000 to 2099.
-  model.Case { tariff, arrival, departure } = model.random_case(seed, day * 1440)
+  cases = [model.random_case(seed, day * 1440), model.random_free_case(seed, day * 1440)]
+  model.Case { tariff, arrival, departure } = cases[each(0, 1)]
   quote = model.price(tariff, arrival, departure)
   for _ in 0..5 {
     line = "{written(arrival, rng.below(1681) - 840)} {written(departure, rng.below(1681) - 840)}"

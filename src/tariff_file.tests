@@ -164,6 +164,7 @@ test "a damaged tariff is read, or refused with a message" (position: u8, new_by
     "# city\r\nhour 250\nevening 600 18:00 06:00\nday 1500\nfree 10\noffset +01:00\n",
     "change 2025-03-30T01:00Z +02:00\nchange 2025-10-26T03:00+02:00 -01:00\n",
     "on sat,sun hour 100\non 2025-07-01/2025-08-31 day none\non 2025-12-25 day 0\n",
+    "on sat free 120\n",
   ])
 
   at = Int(position) % text.size

@@ -48,6 +48,20 @@ yes '2030-01-01T00:00Z 2031-01-02T00:00Z' | head -n 2000 |
   (ulimit -t 10; "$PROGRAM" seasons) > out
 check '2000 329400 0 0 366' "$(runs_in out)"
 
+# The most `on` lines for `free`, with the most changes. The stays are within the free minutes of
+# 2025-01-15, let off by R18, and a minute too late for that.
+cp tariff shoppers
+printf 'on %s free %s\n' 2000-01-01/2099-12-31 10 sat,sun 1440 2025-01-15 120 >> shoppers
+seq 0 996 | sed 's/.*/2030-01-01 + & days/' | date -u -f - '+on %F free 1440' >> shoppers
+check 1000 "$(grep -c '^on ' shoppers)"
+for stay in '15T23:59Z 2025-01-16T01:59Z' '16T00:10Z 2025-01-16T01:59Z' \
+  '16T00:10Z 2025-01-16T02:00Z'; do
+  yes "2025-01-$stay" | head -n 400000
+done | (ulimit -t 10; "$PROGRAM" shoppers) > out
+check "$(printf '800000 0 0 0 0\n400000 600 0 1 0')" "$(runs_in out)"
+echo '2030-01-01T00:00Z 2031-01-02T00:00Z' | "$PROGRAM" shoppers > out
+check '549000 0 0 366' "$(cat out)"
+
 # The largest total.
 printf 'hour 1000000\noffset Z\n' > dear
 echo '2096-01-01T00:00Z 2097-01-01T00:00Z' | "$PROGRAM" dear > out
