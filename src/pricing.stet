@@ -70,6 +70,18 @@ pub fn price(tariff: Tariff, arrival: Minute, departure: Minute) -> Quote {
     result.tally() == tickets.best(tariff, arrival, departure)
   }
 
+  // Without `on` lines for `free`, only the plain line's minutes make a stay free.
+  claim if tariff.free_calendar.minutes.is_empty() {
+    result.tally()
+      == if departure - arrival <= tariff.free {
+        Tally {}
+      } else {
+        tickets.best(tariff, arrival, departure)
+      }
+  }
+
+  // However the days' free minutes follow one another, nobody is let off for more than a day.
+  claim if departure - arrival > 1440 { result.tally() == tickets.best(tariff, arrival, departure) }
   claim never panics
   claim terminates
 
@@ -104,8 +116,8 @@ pub fn price(tariff: Tariff, arrival: Minute, departure: Minute) -> Quote {
   }
 
   quote = best_quote(plans)
-  if quote.total > 0 and is_free_if_earlier(tariff, arrival, departure) { return Quote {} }
-  quote
+  if tariff.free_calendar.is_empty() or quote.total == 0 { return quote }
+  if is_free_if_earlier(tariff, arrival, departure) { Quote {} } else { quote }
 }
 
 // P2 and P4: leaving later or arriving earlier never costs less.
@@ -130,17 +142,22 @@ inline fn free_minutes(tariff: Tariff, arrival: Minute) -> Int {
   tariff.free_calendar.minutes_on(day, tariff.free)
 }
 
-// Returns whether an earlier arrival would make this stay, which is past its own free minutes, free
-// (R18). Of each day's minutes, only the last needs trying.
-inline fn is_free_if_earlier(tariff: Tariff, arrival: Minute, departure: Minute) -> Bool {
-  proved require not tickets.is_within_free_minutes(tariff, arrival, departure)
+// Returns whether an earlier arrival would be within its free minutes at this departure (R18). Of
+// each day's minutes, only the last needs trying.
+fn is_free_if_earlier(tariff: Tariff, arrival: Minute, departure: Minute) -> Bool {
   claim result == tickets.is_free_if_earlier(tariff, arrival, departure)
   claim terminates
 
-  if tariff.free_calendar.is_empty() { return false }
-
   var since: EarlyMinute = departure - max_free_minutes
   while since < arrival {
+    invariant every earlier: Int {
+      if earlier < since {
+        not tickets.is_within_free_minutes(tariff, earlier, departure)
+      }
+    }
+
+    decreases arrival - since
+
     day = high_reading(tariff.offset, tariff.changes, since).floor_div(minutes_per_day)
     since = minute_reaching(tariff, (day + 1) * minutes_per_day, since, arrival)
     if departure - (since - 1) <= tariff.free_calendar.minutes_on(day, tariff.free) { return true }
