@@ -150,6 +150,7 @@ fn is_free_if_earlier(tariff: Tariff, arrival: Minute, departure: Minute) -> Boo
 
   var since: EarlyMinute = departure - max_free_minutes
   while since < arrival {
+    // No arrival before `since` is free, as it's over a day ago or its day's last minute wasn't.
     invariant every earlier: Int {
       if earlier < since {
         not tickets.is_within_free_minutes(tariff, earlier, departure)
