@@ -1,8 +1,8 @@
 # Cheapest parking tariff finder
 
 Prices each stay in a car park by the cheapest set of hour, evening and day tickets that covers it,
-on nights when the clocks change too. Prices can differ at weekends, on holidays and in season.
-SPEC.md has the formats, rules and messages.
+on nights when the clocks change too. Prices and free minutes can differ at weekends, on holidays
+and in season. SPEC.md has the formats, rules and messages.
 
 ## Running it
 `stet build` writes the program to tmp/main. It takes a tariff file, and reads one stay from each
@@ -22,27 +22,37 @@ line of standard input.
 That prints `850 1 1 0`: the total, and the numbers of hour, evening and day tickets. The exit code
 is 1 if a stay was refused, and 2 if the run couldn't start or finish.
 
-An `on` line in the tariff sets one kind of ticket's price on some days. A date outranks a span,
-which outranks weekdays, which outrank the plain line.
+An `on` line in the tariff sets one kind of ticket's price, or the free minutes, on some days. A
+date outranks a span, which outranks weekdays, which outrank the plain line.
 
     on sat,sun hour 100
     on sat evening none
     on 2025-07-01/2025-08-31 day 2000
     on 2025-12-25 day 0
+    on sat,sun free 120
+
+A stay gets the free minutes of the day that it arrives in. It's also free if arriving earlier would
+have made it so (R18). Here, a driver who arrives at 23:59 on Sunday can stay until 01:59 for
+nothing, so one who arrives at 00:10 on Monday can too.
 
 A million ordinary stays take about half a second, and a stay of a year about 0.1 ms. With `on`
-lines, both take twice as long. On a tariff that's made to be awkward, a year takes 2 ms. Memory
-doesn't grow with the number or the length of the lines of input.
+lines, both take up to twice as long. On a tariff that's made to be awkward, a year takes 2 ms.
+Memory doesn't grow with the number or the length of the lines of input.
 
 ## What's proved
 **Prices.** These hold of `price` and `high_reading`, for every tariff, and every stay within two
 million years of 1970. The functions accept little more than that.
 
-- A stay past the free minutes is charged for tickets that cover every minute of it, and the total
-  is the sum of each one's price on its own day. No other tickets on sale cover it for less (P1), or
-  win the tie-break (R9). That includes hour tickets that start on a cheaper day, before arrival.
-- Leaving later never costs less (P2), and nor does arriving earlier (P4), whatever each day costs.
-- A stay costs nothing exactly when it's within the free minutes, or all in free days (P2).
+- A stay gets `0 0 0 0` if it's within the free minutes of the day that it arrives in, by the site's
+  clock (R17). So does one that would pay, if an earlier arrival would be within its own (R18).
+- Any other stay is charged for tickets that cover every minute of it, and the total is the sum of
+  each one's price on its own day. No other tickets on sale cover it for less (P1), or win the
+  tie-break (R9). That includes hour tickets that start on a cheaper day, before arrival.
+- Leaving later never costs less (P2), and nor does arriving earlier (P4), whatever each day's
+  prices and free minutes.
+- A stay costs nothing exactly when R17 or R18 makes it free, or it's all in free days (P2).
+- Free minutes never let off a stay of more than 24 hours. With no `on` line for `free`, they let
+  off just the stays within the plain line's minutes.
 - The high reading is the greatest reading of any minute so far (P3), so it never runs backwards.
 - Both functions always return an answer. They can't crash, overflow or loop forever.
 - The search carries at most 62 plans from one stretch of a stay to the next, however long it is.
@@ -50,7 +60,7 @@ million years of 1970. The functions accept little more than that.
 **The tariff.** Whatever bytes the file holds, up to its size limit:
 
 - They're accepted exactly when they have no mistake, and the tariff is then just what they say.
-  Each day has the prices that its `on` lines give it, and no others.
+  Each day has the prices and free minutes that its `on` lines give it, and no others.
 - Otherwise the reader finds the first bad line and its word, or the required line that's absent.
 - No stay is read, and nothing goes to standard output, until a good tariff has been read.
 
@@ -84,7 +94,7 @@ is only tested, by its examples, so read them beside it.
 | src/forms.stet | lines, fields, numbers, clocks, offsets, times and DAYS |
 | src/tariff_rules.stet | what a tariff file says, and its mistakes |
 | src/replies.stet | when a stay is refused, and what's printed |
-| src/tickets.stet | what tickets cover, what they cost on each day, and which win |
+| src/tickets.stet | what tickets cover, what they cost on each day, which win, and which stays need none |
 | src/clock.stet | the site's clock, in `reading` and `high` |
 
 They begin with the bytes that std's `io` returns, and end with those that it's given to write. They
