@@ -44,18 +44,21 @@ Memory doesn't grow with the number or the length of the lines of input.
 million years of 1970. The functions accept little more than that.
 
 - A stay gets `0 0 0 0` if it's within the free minutes of the day that it arrives in, by the site's
-  clock (R17). So does one that would pay, if an earlier arrival would be within its own (R18).
+  clock (R17). A stay that would otherwise pay gets that too, if a driver who came earlier and left
+  at the same time would be within their free minutes (R18).
 - Any other stay is charged for tickets that cover every minute of it, and the total is the sum of
   each one's price on its own day. No other tickets on sale cover it for less (P1), or win the
   tie-break (R9). That includes hour tickets that start on a cheaper day, before arrival.
 - Leaving later never costs less (P2), and nor does arriving earlier (P4), whatever each day's
   prices and free minutes.
-- A stay costs nothing exactly when R17 or R18 makes it free, or it's all in free days (P2).
+- A stay costs nothing exactly when free minutes let it off in one of those two ways, or all of it
+  is on days whose day ticket costs 0 (P2).
 - Free minutes never let off a stay of more than 24 hours. With no `on` line for `free`, they let
   off just the stays within the plain line's minutes.
-- The high reading is the greatest reading of any minute so far (P3), so it never runs backwards.
+- The clock that days and evenings go by never runs backwards. It's the latest time that the site's
+  clock has shown so far (P3).
 - Both functions always return an answer. They can't crash, overflow or loop forever.
-- The search carries at most 62 plans from one stretch of a stay to the next, however long it is.
+- However long a stay is, the search keeps at most 62 sets of tickets from one step to the next.
 
 **The tariff.** Whatever bytes the file holds, up to its size limit:
 
@@ -64,7 +67,9 @@ million years of 1970. The functions accept little more than that.
 - Otherwise the reader finds the first bad line and its word, or the required line that's absent.
 - No stay is read, and nothing goes to standard output, until a good tariff has been read.
 
-**The stays.** Whatever standard input holds, and however it arrives, in a run that ends with 0 or 1:
+**The stays.** These hold of whatever bytes are read from standard input, in a run that ends with
+0 or 1. It isn't proved that those are the bytes that a file held at the start (R16). **If a file of
+stays is overwritten during a run, the prices can be wrong with no warning** (see REVIEWS.md).
 
 - Standard output has one line for each line of input, in order, and nothing else. Each depends only
   on its own line and the tariff (P5).
@@ -72,7 +77,8 @@ million years of 1970. The functions accept little more than that.
   instants (R1), and the four numbers are the price and tickets for the stay between them. So the
   offsets that they're written in don't matter (P6).
 - The exit code is 1 exactly when a stay was refused.
-- The right complaint is made up for each refused line, with its number and word.
+- The message for each refused line has the right line number and reason. That it reaches standard
+  error is only tested.
 - At most 100 bytes are kept of a line that hasn't ended yet, and that never changes its answer.
 
 **Stopping early.** A run only stops with exit code 2 for a reason that SPEC.md gives: the wrong
@@ -102,7 +108,8 @@ assume std's own claims, and that memory doesn't run out.
 
 ## What's only tested
 - That the file that's read is the one that the argument names.
-- What happens when a file of stays grows or is cut short during a run (see NOTES.md).
+- That lines added to a file of stays during a run are left out, and that a file that's cut short
+  stops the run (see NOTES.md).
 - The wording of the messages that go with exit code 2, and that standard error gets each
   message and complaint, and nothing else.
 - That each stay is answered as soon as its line arrives.
