@@ -55,3 +55,42 @@ These are as SPEC.md and NOTES.md say, but could hurt.
 - Speed and memory. The slowest were 3.5 s for a million stays just after 400 changes a minute
   apart, and 2.7 ms for a year on the awkward tariff. Memory didn't grow with a line of 500 MB, or
   with ten million lines.
+
+## 2027-01-06, at 23207c9
+No new bug found. The code hasn't changed since the review above, and its bug is still there, with
+the same output.
+
+### For the owner to decide
+These are as SPEC.md and NOTES.md say, but could hurt.
+
+1. R16 doesn't hold while the tariff is on its way. NOTES.md puts "the start of the run" at the
+   first stay that's read, which is later if the tariff comes from a slow command. Here the three
+   stays get no prices, and the run exits with 0 and no message. Had the file been emptied partway
+   through the stays, it would be `input` and exit 2. A stay that's added in the wait is priced.
+
+       printf 'hour 250\noffset Z\n' > tariff
+       yes '2025-01-15T09:00Z 2025-01-15T10:01Z' | head -n 3 > stays
+       (sleep 0.3; : > stays) & tmp/main <(sleep 1; cat tariff) < stays
+
+2. A tariff that's cut short can still be a good one, since its last line may lack its LF. If
+   `hour 250`, `offset Z` and `day 1500` lose their last three bytes, as in a copy that failed, the
+   stay above gives `15 0 0 1` and exit 0, where it should pay 500. Requiring the LF would catch
+   this, but not a cut between lines.
+
+### Tried, with nothing wrong
+- Long stays: 10,000 stays, 2,000 of them of the full 366 days, on 2,000 random tariffs, against a
+  new minute-by-minute model. The tariffs had near ties, up to 1,000 `on` lines and up to 400
+  changes. The program from `stet release` gave the same answers. A year took about 1 ms at worst.
+- The last ticket's promise that older tariffs keep their answers and speed, against a build of
+  f88ba0f. The answers were the same on the 1,000 of those tariffs that it was given, which had no
+  `on` line for `free`. On README.md's tariffs, the times were within about 5%.
+- Reads that end anywhere: 39,719 lines, most of them damaged, sent a byte at a time and in small
+  pieces. Files of stays and tariffs of sizes within two bytes of the buffers' sizes, with the
+  answers added to the file of stays. A stay that lies 5 GB into a file.
+- A terminal, with Ctrl-D in the middle of a line and a hang-up. A connection that's reset in the
+  middle of a line, and one socket for all three streams, with a slow reader.
+- Read and write errors injected partway through a run, and a limit on the output's size. Each gave
+  the right message and exit 2, and the answers before it were right.
+- About 60 paths to the tariff, with `..` after a link, `/./`, and names that aren't UTF-8. A tariff
+  in a here-document, on a terminal, locked or leased by another program, or named from a folder
+  that has been removed. An empty environment, and few descriptors or little stack.
