@@ -22,10 +22,43 @@ code=0
 (ulimit -f 100; "$PROGRAM" tariff < stays > /dev/null 2>> stays) || code=$?
 check "$(printf '1 x\nstay 1: missing')" "$code $(head -n 5 stays)"
 
-# A file that's emptied partway can't be read, and the stay that was cut in two isn't blamed. There
-# are more answers than a pipe holds, so the program is still reading when the first one arrives.
-yes "$stay" | head -n 500000 > stays
-{ code=0; "$PROGRAM" tariff < stays 2> err || code=$?; echo "$code" > code; } |
-  { read -r first; : > stays; echo "$first"; cat; } > out
-check '2 input' "$(cat code) $(cat err)"
-check '500 2 0 0' "$(uniq out)"
+# Prices 500,000 stays, and runs the command when the first answer arrives. There are more answers
+# than a pipe holds, so the program is still reading then.
+price_during() {
+  cp original stays
+  { code=0; "$PROGRAM" tariff < stays 2> err || code=$?; echo "$code" > code; } |
+    { read -r first; "$@"; echo "$first"; cat; } > out
+}
+
+# The run stops, with no wrong price, and with no blame for a stay that was cut in two.
+check_stops() {
+  price_during "$@"
+  check '500 2 0 0' "$(uniq out)"
+  check '2 input' "$(cat code) $(cat err)"
+}
+
+check_finishes() {
+  price_during "$@"
+  check '500 2 0 0' "$(uniq out)"
+  check '0 500000 ' "$(cat code) $(grep -c '' out) $(cat err)"
+}
+
+# Makes line 400,000 leave at 19:01. The file keeps its size and its modification time.
+change_one_digit() {
+  touch -r stays time
+  printf 9 | dd of=stays bs=1 seek=$((399999 * 36 + 30)) conv=notrunc 2> /dev/null
+  touch -r time stays
+}
+
+yes "$stay" | head -n 500000 > original
+yes '2025-01-16T01:00Z 2025-01-16T23:01Z' | head -n 500000 > new
+head -n 100000 new > shorter
+
+check_stops cp /dev/null stays
+check_stops cp new stays
+check_stops cp shorter stays
+check_stops change_one_digit
+
+check_finishes sh -c 'cat new >> stays'
+check_finishes rm stays
+check_finishes mv new stays
