@@ -6,6 +6,7 @@ must only panic explicitly
 import io
 import ./forms
 import ./replies
+import ./source { Source }
 import ./stays { judged_so_far }
 import ./tariff { Tariff }
 import ./tariff_file
@@ -29,17 +30,17 @@ fn Failure.message(self) -> Text {
 
 fn main() -> u8 {
   // No stay is read or charged until a tariff with no mistake in it has been read.
-  claim before io.stdin() { read_tariff returned _ }
+  claim before Source.open() { read_tariff returned _ }
   claim before io.write_stdout(_) { read_tariff returned _ }
 
   // The other claims only see these calls, so nothing reads or prints in any other way.
-  claim never uses Stdin except [io.stdin, io.Reader.next, io.Reader.read_all]
+  claim never uses Stdin except [Source.open, Source.next, io.Reader.read_all]
   claim never uses Stdout except [io.write_stdout]
   claim never uses Console except [io.write_stdout]
-  claim never uses files except [read_tariff, io.Reader.next]
+  claim never uses files except [read_tariff, Source.open, Source.next]
 
-  // A second Reader would miss what the first had buffered.
-  claim io.stdin.calls.size <= 1
+  // A second Source would miss what the first had buffered, or start the file again.
+  claim Source.open.calls.size <= 1
 
   // No answer depends on the time, on chance or on the environment.
   claim never uses Clock
@@ -82,14 +83,14 @@ fn run() -> u8 {
 
 // All that has been read from standard input so far.
 spec fn received() -> [u8] {
-  io.Reader.next.calls.flat_map(call => (call.result else none) else [])
+  Source.next.calls.flat_map(call => (call.result else none) else [])
 }
 
 // Standard input was read to its end, and standard output has the answers to its lines and nothing
 // else. The exit code says whether any was refused.
 spec fn has_answered(tariff: Tariff, exit_code: Int) -> Bool {
   judged = replies.verdicts(forms.lines(received()))
-  (last io.Reader.next returned none)
+  (last Source.next returned none)
     and io.printed() == replies.answers(tariff, judged)
     and exit_code == if replies.has_refusal(judged) { 1 } else { 0 }
 }
@@ -100,7 +101,7 @@ fn answer_stays(tariff: Tariff) -> u8 {
 
   // It only fails if a stream does, and says which.
   claim if fails { fails :input or fails :output }
-  claim (fails :input) == (io.Reader.next failed _)
+  claim (fails :input) == ((Source.open failed _) or (Source.next failed _))
   claim (fails :output) == (io.write_stdout failed _)
 
   // If standard input fails, each whole line has been answered, and a part of one hasn't.
@@ -108,9 +109,8 @@ fn answer_stays(tariff: Tariff) -> u8 {
     io.printed() == replies.answers(tariff, judged_so_far(received()))
   }
 
-  // A Reader stops at the size that a file has now, so the answers can't become more input. It
-  // fails if the file is cut short.
-  var input = io.stdin(), batch = stays.Batch(tariff)
+  var input = Source.open() catch _ { fail Failure.input }
+  var batch = stays.Batch(tariff)
   while (input.next() catch _ { fail Failure.input }) is some(chunk) {
     invariant batch.tariff == tariff and batch.has_read(received())
     invariant io.printed() == replies.answers(tariff, judged_so_far(received()))
