@@ -54,10 +54,13 @@ fn main() -> u8 {
     any read_tariff(_) returned tariff { has_answered(tariff, result) }
   }
 
-  run() catch failure {
+  exit_code = run() catch failure {
     io.print_error(failure.message())
-    2
+    return 2
   }
+
+  prove any read_tariff(_) returned tariff { has_answered(tariff, exit_code) }
+  exit_code
 }
 
 fn run() -> u8 {
@@ -98,6 +101,7 @@ spec fn has_answered(tariff: Tariff, exit_code: Int) -> Bool {
 // Returns the exit code.
 fn answer_stays(tariff: Tariff) -> u8 {
   claim if succeeds { has_answered(tariff, result) }
+  claim Source.open.calls.size == 1
 
   // It only fails if a stream does, and says which.
   claim if fails { fails :input or fails :output }
