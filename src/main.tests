@@ -293,6 +293,43 @@ test "example: free minutes can't be `none`" with scenarios {
   expect_run(tariff, input, stopped("tariff 3: malformed"))
 }
 
+test "example: the stays of an export, and of those that overwrite it" with scenarios {
+  input = "2025-01-15T09:00Z 2025-01-15T10:01Z\n"
+    + "2025-01-16T01:00Z 2025-01-16T23:01Z\n"
+    + "2025-01-15T09:00Z 2025-01-15T19:01Z\n"
+  expect_run(hourly, input, CommandResult { stdout: "500 2 0 0\n5750 23 0 0\n2750 11 0 0\n" })
+}
+
+test "example: a header line is refused like any other" with scenarios {
+  input = "arrival departure\n2025-01-15T09:00Z 2025-01-15T10:01Z"
+  expected = CommandResult { exit_code: 1, stdout: "-\n500 2 0 0\n", stderr: "stay 1: malformed\n" }
+  expect_run(hourly, input, expected)
+}
+
+test "example: a tariff that's cut short may pass for a good one" with scenarios {
+  input = "2025-01-15T09:00Z 2025-01-15T10:01Z\n"
+  expect_run(hourly + "day 15", input, CommandResult { stdout: "15 0 0 1\n" })
+}
+
+test "example: a whole day's free minutes on Sunday spill into Monday" with scenarios {
+  tariff = hourly + "free 10\non sun free 1440\n"
+  input = "2025-01-20T08:00Z 2025-01-20T18:00Z\n"
+    + "2025-01-20T08:00Z 2025-01-20T23:59Z\n"
+    + "2025-01-20T08:00Z 2025-01-21T00:00Z\n"
+    + "2025-01-21T08:00Z 2025-01-21T18:00Z\n"
+  expect_run(tariff, input, CommandResult {
+    stdout: "0 0 0 0\n0 0 0 0\n4000 16 0 0\n2500 10 0 0\n",
+  })
+}
+
+test "example: a free Sunday doesn't spill into Monday" with scenarios {
+  tariff = hourly + "free 10\non sun day 0\n"
+  input = "2025-01-19T08:00Z 2025-01-19T18:00Z\n"
+    + "2025-01-19T22:00Z 2025-01-20T01:00Z\n"
+    + "2025-01-20T08:00Z 2025-01-20T18:00Z\n"
+  expect_run(tariff, input, CommandResult { stdout: "0 0 0 1\n250 1 0 1\n2500 10 0 0\n" })
+}
+
 test "arriving on Monday costs no more than arriving on Sunday night (R18)" with scenarios {
   input = "2025-01-19T23:30+01:00 2025-01-20T01:00+01:00\n"
     + "2025-01-20T00:10+01:00 2025-01-20T01:00+01:00\n"

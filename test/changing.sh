@@ -62,3 +62,16 @@ check_stops change_one_digit
 check_finishes sh -c 'cat new >> stays'
 check_finishes rm stays
 check_finishes mv new stays
+
+# Nor are answers taken for stays when they're added long before the file has all been priced.
+cp original stays
+(ulimit -f 100000; "$PROGRAM" tariff < stays >> stays)
+yes '500 2 0 0' | head -n 500000 | cat original - | cmp - stays
+
+# The start comes after the tariff has been read. A FIFO only opens once the program is reading it.
+mkfifo slow
+"$PROGRAM" slow < stays > out 2> err &
+{ printf '%s\n2025-01-16T01:00Z' "$stay" > stays; cat tariff; } > slow
+code=0
+wait $! || code=$?
+check "$(printf '1 500 2 0 0\n- stay 2: missing')" "$code $(cat out) $(cat err)"

@@ -74,6 +74,11 @@ code=0
 check "$(printf '1000000 600 0 1 0\n1 -')" "$(runs_in out)"
 check '1 stay 1000001: missing' "$code $(cat err)"
 
+# A million stays from a file, which is read twice.
+yes '2025-01-15T19:00Z 2025-01-16T05:00Z' | head -n 1000000 > stays
+(ulimit -t 10; "$PROGRAM" tariff < stays) > out
+check '1000000 600 0 1 0' "$(runs_in out)"
+
 # A million refused stays each get their complaint, in order.
 code=0
 yes x | head -n 1000000 | "$PROGRAM" tariff > out 2> err || code=$?

@@ -22,6 +22,18 @@ check 0 '500 2 0 0' '' "$PROGRAM" tariff < stays
 check 0 '' '' "$PROGRAM" tariff < /dev/null
 printf '\377\000 \376\n' | check 1 - 'stay 1: malformed' "$PROGRAM" tariff
 
+# A file of stays is read in blocks of 64 KB. These are empty, or end at or beside a block's end.
+: > empty
+check 0 '' '' "$PROGRAM" tariff < empty
+for size in 65535 65536 65537 131072; do
+  printf "%${size}s" "$(cat stays)" > padded
+  check 0 '500 2 0 0' '' "$PROGRAM" tariff < padded
+done
+
+# A file whose header line has been read is priced from there.
+echo 'arrival departure' | cat - stays > headed
+check 0 '500 2 0 0' '' sh -c 'read -r header; "$PROGRAM" tariff' < headed
+
 # The argument is a path, whatever it looks like and whatever kind of file it names.
 check 2 '' usage "$PROGRAM" < stays
 for name in -t --help -- - 'a b' a=b; do
