@@ -286,6 +286,8 @@ fn cross(tariff: Tariff, plans: [Plan], stretch: Stretch, goal: ProofOnly<Goal>)
   if stretch.evening is some(evening) { longer.push(bought_after(best, evening)) }
   for hour in stretch.early_hours { longer.push(bought_after(best, hour)) }
   proof crossing_keeps_the_goal(tariff, plans, stretch, goal, best, longer)
+
+  // This is what limits the number of plans that are kept.
   proof crossing_stays_in_reach(tariff, plans, stretch, goal.departure, best, longer)
 
   spec tried = longer

@@ -161,7 +161,6 @@ proof fn other_hours_are_no_better(
       .plus(tickets.best(tariff, start + 60, departure))
       .is_no_worse_than(other)
 
-  an_hour_first(tariff, first, start, departure)
   cost = tickets.price_of(tariff, :hour(first)) else 0
   if cost >= stretch.hour_price {
     tickets.part_costs_no_more(tariff, first + 60, departure, start + 60, departure)
@@ -172,7 +171,6 @@ proof fn other_hours_are_no_better(
     offer => offer.until >= first + 60 and offer.quote.total == cost
   ) is some(offer) {
     tickets.part_costs_no_more(tariff, first + 60, departure, offer.until, departure)
-    prove stretch.offers().has(offer)
   }
 }
 
