@@ -1,13 +1,7 @@
 # Notes
 
 ## Open questions
-1. Is R18 the right way to keep rule 3? The ticket for `on DAYS free` gives a stay just the free
-   minutes of the day that it arrives in. With `free 10` and `on sat,sun free 120`, Sunday 23:30 to
-   Monday 01:00 is then free, but Monday 00:10 to 01:00 costs 250, so arriving earlier costs less.
-   That breaks rule 3 (P4), which the ticket doesn't name, so the rule is kept and the Monday stay
-   is free too. Nobody pays more than the ticket says. But a day's free minutes spill into the next
-   day, and after `on sun free 1440`, every stay that ends by 23:59 on Monday and begins that day is
-   free. The other choices are to charge the Sunday driver, or to give up that half of rule 3.
+None.
 
 ## Rules that must always hold
 1. The tickets that I'm charged for cover every minute of my stay, and each is charged at its own
@@ -27,6 +21,9 @@
 10. My free minutes go by the site's calendar, whichever offsets my times are written in.
 11. A tariff with no `on` line for `free` gives every stay the plain line's free minutes, and is no
     slower for such lines being allowed.
+12. Every price printed from a file of stays is for a stay as it stood at the start, even in a run
+    that stops early.
+13. A file that's left alone, or only added to, is always priced to its original end.
 
 ## Other rules
 - The argument is always a path. There are no options, so `--help` and `-` name files.
@@ -36,6 +33,9 @@
 - A reader that closes standard output early is a failure to write: `output`, and exit 2.
 - If standard error can't be written, its messages are lost. The answers and exit code are the same.
 - If standard input fails partway through a line, that line isn't priced.
-- The start in R16 is when the first stay is read, and the file is read up to the size that it has
-  then. If it's found to have got shorter, that's `input`, and exit 2.
-- If a file is read like a pipe (R16), its answers mustn't be added to it, or the run never ends.
+- A file of stays is read through once before the first answer, and once more if it grew meanwhile.
+  The start in R16 is the end of that, so what's added before then may be priced.
+- A change only stops the run if it's to a 64 KB block that hasn't been priced yet. No line that
+  ends in that block is answered.
+- Pipes and terminals are answered as each line arrives. Guarding a file of stays may make a million
+  stays take up to a third longer, and memory grow by a thousandth of the file's size.

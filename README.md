@@ -33,11 +33,34 @@ date outranks a span, which outranks weekdays, which outrank the plain line.
 
 A stay gets the free minutes of the day that it arrives in. It's also free if arriving earlier would
 have made it so (R18). Here, a driver who arrives at 23:59 on Sunday can stay until 01:59 for
-nothing, so one who arrives at 00:10 on Monday can too.
+nothing, so one who arrives at 00:10 on Monday can too. **So `on sun free 1440` makes nearly all of
+Monday free too.** A wholly free Sunday is written `on sun day 0`.
 
 A million ordinary stays take about half a second, and a stay of a year about 0.1 ms. With `on`
 lines, both take up to twice as long. On a tariff that's made to be awkward, a year takes 2 ms.
-Memory doesn't grow with the number or the length of the lines of input.
+From a pipe, memory doesn't grow with the number or the length of the lines. From a file, ordinary
+stays take about a fifth longer, and memory grows by about 130 KB for each GB.
+
+## Files that change
+With `< stays`, the file is priced as it stood at the start (R16). You can add to it, rename another
+over it or remove it, and the run still finishes. If it's overwritten where it hasn't been priced
+yet, the run stops with `input` and exit 2, and the answers so far are for the original stays. To
+notice that, the program reads the whole file before its first answer, keeps a digest of each 64 KB,
+and checks each block again before pricing it. These are the limits:
+
+- The start comes after the tariff has been read, and before the first answer. An export that's
+  only half written by then is priced as far as it goes, even if that's the middle of a line.
+- A file that has been partly read, as when a script reads its header line first, isn't protected.
+  Nor is one that's open for writing too. They're read like a pipe, so don't add the answers to
+  them, or the run never ends.
+- A tariff's last line may lack its LF, so a tariff that's cut short may pass for a good one, with
+  `day 15` in place of `day 1500`. Write a new tariff under another name, and rename the finished
+  copy into place. That's the safest way to export stays too.
+- A digest has 64 bits, so a changed block gets past by chance about once in 2^64 times. It's no
+  defence against someone who prepares both versions of the file so that they match.
+- The start is only a single moment if the file isn't changed again and again while it's first being
+  read. Then the lines, or the place where they end, could come from different moments before the
+  first answer.
 
 ## What's proved
 **Prices.** These hold of `price` and `high_reading`, for every tariff, and every stay within two
@@ -68,8 +91,7 @@ million years of 1970. The functions accept little more than that.
 - No stay is read, and nothing goes to standard output, until a good tariff has been read.
 
 **The stays.** These hold of whatever bytes are read from standard input, in a run that ends with
-0 or 1. It isn't proved that those are the bytes that a file held at the start (R16). **If a file of
-stays is overwritten during a run, the prices can be wrong with no warning** (see REVIEWS.md).
+0 or 1.
 
 - Standard output has one line for each line of input, in order, and nothing else. Each depends only
   on its own line and the tariff (P5).
@@ -81,9 +103,17 @@ stays is overwritten during a run, the prices can be wrong with no warning** (se
   error is only tested.
 - At most 100 bytes are kept of a line that hasn't ended yet, and that never changes its answer.
 
+**A file of stays.** If it stays the same during the first reading, then whatever happens later:
+
+- Its blocks are priced in order, and each has the size and digest of the original's. That's checked
+  on every block, before it's priced. The run only ends with 0 or 1 once it has priced them all.
+- If the file is left alone or only added to, it's read to its original end, unless a read or the
+  output fails.
+
 **Stopping early.** A run only stops with exit code 2 for a reason that SPEC.md gives: the wrong
-number of arguments, a tariff that's unreadable, too large or bad, or a stream that fails. If
-standard input fails, the whole lines before that have been answered, and a part of one hasn't.
+number of arguments, a tariff that's unreadable, too large or bad, a stream that fails, or a file of
+stays that has changed. After `input`, the whole lines before that have been answered, and a part of
+one hasn't.
 
 The program uses no clock, randomness or environment variable.
 
@@ -108,8 +138,9 @@ assume std's own claims, and that memory doesn't run out.
 
 ## What's only tested
 - That the file that's read is the one that the argument names.
-- That lines added to a file of stays during a run are left out, and that a file that's cut short
-  stops the run (see NOTES.md).
+- That a changed block gets a different digest, and that a change during the first reading gives no
+  wrong answer. src/changing.tests changes the file before each of a run's file operations.
+- That renaming another file over the file of stays, or removing it, leaves the run alone.
 - The wording of the messages that go with exit code 2, and that standard error gets each
   message and complaint, and nothing else.
 - That each stay is answered as soon as its line arrives.

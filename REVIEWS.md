@@ -1,4 +1,6 @@
 # Reviews
+The bug below has since been fixed. The owner kept the behavior in the other points, and README.md
+gives each as a limit.
 
 ## 2027-01-06, at 56af134
 One bug found.
