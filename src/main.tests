@@ -330,6 +330,87 @@ test "example: a free Sunday doesn't spill into Monday" with scenarios {
   expect_run(tariff, input, CommandResult { stdout: "0 0 0 1\n250 1 0 1\n2500 10 0 0\n" })
 }
 
+test "example: a stay that's let off has no ticket, but one in a free day does" with scenarios {
+  tariff = hourly + "free 10\non sun free 120\non 2025-01-27 day 0\n"
+  input = "2025-01-20T00:20Z 2025-01-20T01:59Z\n"
+    + "2025-01-20T00:20Z 2025-01-20T02:00Z\n"
+    + "2025-01-19T23:58Z 2025-01-20T01:59Z\n"
+    + "2025-01-27T00:20Z 2025-01-27T01:59Z\n"
+    + "2025-01-27T00:20Z 2025-01-27T00:30Z\n"
+  stdout = "0 0 0 0\n500 2 0 0\n750 3 0 0\n0 0 0 1\n0 0 0 0\n"
+  expect_run(tariff, input, CommandResult { stdout })
+}
+
+test "example: a span of one day is a span, for prices and for free minutes" with scenarios {
+  tariff = hourly
+    + "on wed hour 300\non 2025-01-15/2025-01-15 hour 200\non 2025-01-15 hour 100\n"
+    + "on 2025-01-22/2025-01-22 hour 200\n"
+    + "on 2025-01-15/2025-01-15 free 30\non 2025-01-22 free 0\non wed free 20\n"
+  input = "2025-01-15T10:00Z 2025-01-15T10:30Z\n"
+    + "2025-01-15T10:00Z 2025-01-15T10:31Z\n"
+    + "2025-01-22T10:00Z 2025-01-22T10:01Z\n"
+    + "2025-01-29T10:00Z 2025-01-29T10:20Z\n"
+    + "2025-01-29T10:00Z 2025-01-29T10:21Z\n"
+    + "2025-01-30T10:00Z 2025-01-30T10:01Z\n"
+  stdout = "0 0 0 0\n100 1 0 0\n200 1 0 0\n0 0 0 0\n300 1 0 0\n250 1 0 0\n"
+  expect_run(tariff, input, CommandResult { stdout })
+}
+
+test "example: the lines for a day that the clock skips have no effect" with scenarios {
+  tariff = "hour 250\nday 1500\noffset -10:00\nchange 2011-12-30T10:00Z +14:00\n"
+    + "on 2011-12-29 hour 100\non 2011-12-30 hour 1\non 2011-12-30 day 0\non 2011-12-30 free 1440\n"
+  input = "2011-12-29T00:00-10:00 2012-01-01T00:00+14:00\n"
+    + "2011-12-31T00:10+14:00 2011-12-31T00:59+14:00\n"
+    + "2011-12-31T00:10+14:00 2011-12-31T01:00+14:00\n"
+  expect_run(tariff, input, CommandResult { stdout: "3000 0 0 2\n100 1 0 0\n250 1 0 0\n" })
+}
+
+test "example: an evening ticket from noon to noon" with scenarios {
+  tariff = "hour 250\nevening 1000 12:00 12:00\noffset Z\n"
+  input = "2025-01-15T12:00Z 2025-01-16T12:00Z\n"
+    + "2025-01-15T12:00Z 2025-01-16T12:01Z\n"
+    + "2025-01-15T13:00Z 2025-01-15T17:00Z\n"
+    + "2025-01-15T10:00Z 2025-01-15T14:00Z\n"
+  stdout = "1000 0 1 0\n1250 1 1 0\n1000 0 1 0\n1000 4 0 0\n"
+  expect_run(tariff, input, CommandResult { stdout })
+}
+
+test "example: a tie goes to the day ticket, then the evening one, if it's sold" with scenarios {
+  tariff = "hour 500\nevening 500 18:00 06:00\nday 500\noffset Z\non thu day none\n"
+  input = "2025-01-15T19:00Z 2025-01-15T20:00Z\n"
+    + "2025-01-16T19:00Z 2025-01-16T20:00Z\n"
+    + "2025-01-16T10:00Z 2025-01-16T11:00Z\n"
+  expect_run(tariff, input, CommandResult { stdout: "500 0 0 1\n500 0 1 0\n500 1 0 0\n" })
+}
+
+test "example: spaces and CR LF are allowed, but no tab, third field or seconds" with scenarios {
+  tariff = "  # gate 2\r\nhour  0250\r\n\r\n offset -00:00 \r\n"
+  input = "  2025-01-15T09:00Z   2025-01-15T10:01Z \r\n"
+    + "2025-01-15T09:00Z\t2025-01-15T10:01Z\r\n"
+    + "2025-01-15T09:00Z 2025-01-15T10:01Z AB123\r\n"
+    + "2025-01-15T09:00:00Z 2025-01-15T10:01:00Z\r\n"
+    + "2025-01-15T09:00Z 2025-01-15T10:01Z\r"  // With no LF after it, this CR isn't dropped.
+  expected = CommandResult {
+    exit_code: 1,
+    stdout: "500 2 0 0\n-\n-\n-\n-\n",
+    stderr: "stay 2: missing\nstay 3: malformed\nstay 4: malformed\nstay 5: malformed\n",
+  }
+
+  expect_run(tariff, input, expected)
+}
+
+test "example: a span that ends before it begins" with scenarios {
+  tariff = hourly + "on 2025-07-01/2025-08-31 free 30\non 2025-08-31/2025-07-01 free 30\n"
+  expect_run(tariff, "2025-01-15T09:00Z 2025-01-15T10:01Z\n", stopped("tariff 4: range"))
+}
+
+test "example: a tariff file that isn't there" with scenarios {
+  input = "2025-01-15T09:00Z 2025-01-15T10:01Z\n"
+  with_tariff(hourly, () => {
+    expect run_command("absent.txt", input: input) == stopped("unreadable")
+  })
+}
+
 test "arriving on Monday costs no more than arriving on Sunday night (R18)" with scenarios {
   input = "2025-01-19T23:30+01:00 2025-01-20T01:00+01:00\n"
     + "2025-01-20T00:10+01:00 2025-01-20T01:00+01:00\n"
