@@ -1,78 +1,93 @@
-// The prices that a tariff's `on` lines set for particular days (R12).
-import ./tariff { Price, max_price }
-import ./tickets { price_on }
+// What a tariff's `on` lines set for particular days: prices (R12) and free minutes (R17).
+import ./tariff { FreeMinutes, Price, max_free_minutes, max_price }
+import ./tickets { amount_on }
 
-// Each name is the word in an `on` line.
-pub type Kind = hour | evening | day
+// What a line sets: the price of one kind of ticket, or the free minutes. Each name is the word in
+// the line.
+pub type Term = hour | evening | day | free
+
+// A price, or a number of free minutes. Where it's optional, none means that the ticket isn't sold.
+pub type Amount = Int where 0 <= it <= max_price
+
+// An hour ticket is always sold, only a day ticket can cost 0, and every day has its free minutes.
+pub table is_allowed(term: Term, amount: Amount?) -> Bool {
+  :hour or :free    | none          => false
+  :hour or :evening | some(0)       => false
+  :free             | some(minutes) => minutes <= max_free_minutes
+  _                 | _             => true
+}
 
 pub type Form = date | span | weekdays
 
 // Day numbers, or for weekdays, 0 for Monday to 6 for Sunday.
 pub data Days { form: Form, numbers: List<Int> }
 
-// One kind of ticket on one of those days.
-pub data Slot { kind: Kind, form: Form, number: Int }
+// One of those days.
+pub data Slot { form: Form, number: Int }
 
-pub type DayPrice = Int where 0 <= it <= max_price
-
-// A price that's none means that the ticket isn't sold. A span has an entry for each of its days,
-// so a lookup doesn't depend on how many lines there were. A century has 36,525 days.
-pub type Calendar { pub readonly prices: Map<Slot, DayPrice?> = Map() }
-  claim every slot, price in @prices { is_allowed(slot.kind, price) }
-
-// An hour ticket is always sold, and only a day ticket can be free.
-pub table is_allowed(kind: Kind, price: DayPrice?) -> Bool {
-  :hour             | none    => false
-  :hour or :evening | some(0) => false
-  _                 | _       => true
-}
-
-pub fn Calendar.new() -> Calendar { Calendar {} }
-
-pub fn Calendar.is_empty(self) -> Bool { @prices.is_empty() }
-
-// Returns whether any of the days already has a price that was set in the same form.
-pub fn Calendar.has_any(self, kind: Kind, days: Days) -> Bool {
-  days.numbers.any(number => @prices.has(Slot { kind, form: days.form, number }))
-}
-
-pub fn Calendar.set(edit self, kind: Kind, days: Days, price: DayPrice?) {
-  require is_allowed(kind, price)
-  claim every slot: Slot {
-    @prices.get(slot)
-      == if slot.kind == kind and slot.form == days.form and days.numbers.has(slot.number) {
-        some(price)
-      } else {
-        (old @prices).get(slot)
-      }
+// Each term has its own map, at `Int(term)`, so that the lines for one never slow the use of
+// another. A span has an entry for each of its days, so a lookup doesn't depend on how many lines
+// there were. A century has 36,525 days.
+pub type Calendar { pub readonly by_term: [Map<Slot, Amount?>; 4] }
+  claim every term: Term {
+    every _, amount in @by_term[Int(term)] { is_allowed(term, amount) }
   }
 
-  for number in days.numbers { @prices[Slot { kind, form: days.form, number }] = price }
+pub fn Calendar.new() -> Calendar { Calendar { by_term: [Map(), Map(), Map(), Map()] } }
+
+// Returns whether any `on` line sets this term.
+pub inline fn Calendar.varies(self, term: Term) -> Bool { not @by_term[Int(term)].is_empty() }
+
+// Returns whether the term has already been set for any of the days, in the same form.
+pub fn Calendar.has_any(self, term: Term, days: Days) -> Bool {
+  days.numbers.any(number => @by_term[Int(term)].has(Slot { form: days.form, number }))
 }
 
-// Returns a ticket's price on a day, or none if it isn't sold. `plain` is the plain line's price.
-// It's inline so that a tariff with no `on` lines doesn't pay for a call.
-pub inline fn Calendar.price(self, kind: Kind, day: Int, plain: Price?) -> DayPrice? {
-  claim result == price_on(self, kind, day, plain)
-
-  if @is_empty() { plain } else { @look_up(kind, day, plain) }
-}
-
-fn Calendar.look_up(self, kind: Kind, day: Int, plain: Price?) -> DayPrice? {
-  if @prices.get(Slot { kind, form: :date, number: day }) is some(price) { return price }
-  if @prices.get(Slot { kind, form: :span, number: day }) is some(price) { return price }
-  if @prices.get(Slot { kind, form: :weekdays, number: weekday(day) }) is some(price) {
-    return price
+pub fn Calendar.set(edit self, term: Term, days: Days, amount: Amount?) {
+  require is_allowed(term, amount)
+  claim every other: Term {
+    every slot: Slot {
+      @by_term[Int(other)].get(slot)
+        == if other == term and slot.form == days.form and days.numbers.has(slot.number) {
+          some(amount)
+        } else {
+          (old @by_term)[Int(other)].get(slot)
+        }
+    }
   }
 
+  edit amounts = @by_term[Int(term)]
+  for number in days.numbers { amounts[Slot { form: days.form, number }] = amount }
+}
+
+// Returns a term's amount on a day. `plain` is the plain line's.
+// It's inline so that a term with no `on` lines doesn't pay for a call.
+pub inline fn Calendar.amount(self, term: Term, day: Int, plain: Amount?) -> Amount? {
+  claim result == amount_on(self, term, day, plain)
+
+  if @varies(term) { @look_up(term, day, plain) } else { plain }
+}
+
+// A date outranks a span, which outranks weekdays, which outrank the plain line.
+fn Calendar.look_up(self, term: Term, day: Int, plain: Amount?) -> Amount? {
+  amounts = @by_term[Int(term)]
+  if amounts.get(Slot { form: :date, number: day }) is some(amount) { return amount }
+  if amounts.get(Slot { form: :span, number: day }) is some(amount) { return amount }
+  if amounts.get(Slot { form: :weekdays, number: weekday(day) }) is some(amount) { return amount }
   plain
 }
 
 pub inline fn Calendar.hour_price(self, day: Int, plain: Price) -> Price {
-  claim result == price_on(self, :hour, day, plain)
+  claim result == amount_on(self, :hour, day, plain)
 
-  @price(:hour, day, plain) else panic("an hour ticket is always sold")
+  @amount(:hour, day, plain) else panic("an hour ticket is always sold")
+}
+
+pub inline fn Calendar.free_minutes(self, day: Int, plain: FreeMinutes) -> FreeMinutes {
+  claim result == amount_on(self, :free, day, plain)
+
+  @amount(:free, day, plain) else panic("every day has its free minutes")
 }
 
 // Day 4 was a Monday.
-pub fn weekday(day: Int) -> Int { (day.floor_mod(7) - 4).floor_mod(7) }
+fn weekday(day: Int) -> Int { (day.floor_mod(7) - 4).floor_mod(7) }

@@ -4,33 +4,46 @@ import time
 const sunday = 20_275
 
 test "a date outranks a span, which outranks weekdays, which outrank the plain line" {
+  term = each(Term.all)
   var calendar = Calendar()
-  calendar.set(:day, Days { form: :date, numbers: [sunday] }, 1)
-  calendar.set(:day, Days { form: :span, numbers: [sunday, sunday + 7] }, 2)
-  calendar.set(:day, Days { form: :weekdays, numbers: [6] }, 3)
+  calendar.set(term, Days { form: :date, numbers: [sunday] }, 1)
+  calendar.set(term, Days { form: :span, numbers: [sunday, sunday + 7] }, 2)
+  calendar.set(term, Days { form: :weekdays, numbers: [6] }, 3)
 
-  expect calendar.price(:day, sunday, 4) == 1
-  expect calendar.price(:day, sunday + 7, 4) == 2
-  expect calendar.price(:day, sunday + 14, 4) == 3
-  expect calendar.price(:day, sunday + 1, 4) == 4
-  expect calendar.price(:day, sunday + 1, none) is none
-  expect calendar.price(each(:hour, :evening), sunday, 4) == 4
+  expect calendar.amount(term, sunday, 4) == 1
+  expect calendar.amount(term, sunday + 7, 4) == 2
+  expect calendar.amount(term, sunday + 14, 4) == 3
+  expect calendar.amount(term, sunday + 1, 4) == 4
+  expect calendar.amount(term, sunday + 1, none) is none
+  for other in Term.all.filter(other => other != term) {
+    expect not calendar.varies(other) and calendar.amount(other, sunday, 4) == 4
+  }
+}
+
+test "a day with 0 free minutes doesn't fall back to a lower rank" {
+  var calendar = Calendar()
+  calendar.set(:free, Days { form: :date, numbers: [sunday] }, 0)
+  calendar.set(:free, Days { form: :span, numbers: [sunday, sunday + 7] }, 30)
+  expect calendar.free_minutes(sunday, 10) == 0
+  expect calendar.free_minutes(sunday + 7, 10) == 30
 }
 
 test "a day that a ticket isn't sold for doesn't fall back to a lower rank" {
   var calendar = Calendar()
   calendar.set(:evening, Days { form: :date, numbers: [sunday] }, none)
   calendar.set(:evening, Days { form: :weekdays, numbers: [6] }, 3)
-  expect calendar.price(:evening, sunday, 4) is none
+  expect calendar.amount(:evening, sunday, 4) is none
 }
 
-test "days only clash if they have the same kind and form" {
+test "days only clash if they have the same term and form" {
+  term = each(Term.day, :free)
+  amount: Amount? = if term is :day { none } else { 0 }
   var calendar = Calendar()
-  calendar.set(:day, Days { form: :span, numbers: [sunday, sunday + 1] }, none)
+  calendar.set(term, Days { form: :span, numbers: [sunday, sunday + 1] }, amount)
 
-  expect calendar.has_any(:day, Days { form: :span, numbers: [sunday - 1, sunday] })
-  expect not calendar.has_any(:day, Days { form: :span, numbers: [sunday - 1] })
-  expect not calendar.has_any(:day, Days { form: :date, numbers: [sunday] })
+  expect calendar.has_any(term, Days { form: :span, numbers: [sunday - 1, sunday] })
+  expect not calendar.has_any(term, Days { form: :span, numbers: [sunday - 1] })
+  expect not calendar.has_any(term, Days { form: :date, numbers: [sunday] })
   expect not calendar.has_any(:hour, Days { form: :span, numbers: [sunday] })
 }
 

@@ -1,9 +1,8 @@
 // A slow, plain version of the rules, which works a minute at a time, and cases to try it on.
 // It's written from SPEC.md, and only calls the program's functions to make those cases.
 import random
-import ./calendar { Calendar, Days, Form, Kind, Slot }
+import ./calendar { Calendar, Days, Form, Slot, Term }
 import ./clock { Change }
-import ./free_calendar { FreeSlot }
 import ./pricing { Quote }
 import ./tariff { Evening, Tariff }
 
@@ -28,24 +27,16 @@ pub fn high_readings(tariff: Tariff, start: Int, end: Int) -> List<Int> {
 }
 
 // Each line that applies overrules those of lower rank.
-pub fn price_on(tariff: Tariff, kind: Kind, day: Int) -> Int? {
-  var found: Int? = match kind {
+fn amount_on(tariff: Tariff, term: Term, day: Int) -> Int? {
+  var found: Int? = match term {
     :hour => tariff.hour
     :evening => tariff.evening?.price
     :day => tariff.day
+    :free => tariff.free
   }
 
   for (form, number) in names_of(day) {
-    if tariff.calendar.prices.get(Slot { kind, form, number }) is some(set) { found = set }
-  }
-
-  found
-}
-
-fn free_minutes_on(tariff: Tariff, day: Int) -> Int {
-  var found: Int = tariff.free
-  for (form, number) in names_of(day) {
-    if tariff.free_calendar.minutes.get(FreeSlot { form, number }) is some(set) { found = set }
+    if tariff.calendar.by_term[Int(term)].get(Slot { form, number }) is some(set) { found = set }
   }
 
   found
@@ -61,7 +52,8 @@ fn names_of(day: Int) -> List<(Form, Int)> {
 pub fn price(tariff: Tariff, arrival: Int, departure: Int) -> Quote {
   var is_free = List<Bool>()
   for early, high in high_readings(tariff, arrival - 1440, arrival + 1).reversed() {
-    is_free.push(departure - (arrival - early) <= free_minutes_on(tariff, day_of(high)))
+    minutes = amount_on(tariff, :free, day_of(high)) else panic("every day has its free minutes")
+    is_free.push(departure - (arrival - early) <= minutes)
   }
 
   if is_free[0] { return Quote {} }
@@ -74,7 +66,7 @@ pub fn price(tariff: Tariff, arrival: Int, departure: Int) -> Quote {
 fn best_cover(tariff: Tariff, arrival: Int, departure: Int) -> Quote {
   highs = high_readings(tariff, arrival, departure)
   hour_prices = high_readings(tariff, arrival - 59, departure)
-    .map(high => price_on(tariff, :hour, day_of(high)) else panic("an hour is always sold"))
+    .map(high => amount_on(tariff, :hour, day_of(high)) else panic("an hour is always sold"))
   var best: List<Quote> = [Quote {}], day_start = 0, evening_start = 0
   for at, high in highs {
     if at > 0 and day_of(high) != day_of(highs[at - 1]) { day_start = at }
@@ -87,12 +79,12 @@ fn best_cover(tariff: Tariff, arrival: Int, departure: Int) -> Quote {
       choice = better(choice, with_hour(best[max(first, 0)], hour_prices[first + 59]))
     }
 
-    if price_on(tariff, :day, day_of(high)) is some(day) {
+    if amount_on(tariff, :day, day_of(high)) is some(day) {
       rest = best[day_start]
       choice = better(choice, Quote { ..rest, total: rest.total + day, days: rest.days + 1 })
     }
 
-    if evening_of(tariff, high) is some(day) and price_on(tariff, :evening, day) is some(evening) {
+    if evening_of(tariff, high) is some(day) and amount_on(tariff, :evening, day) is some(evening) {
       rest = best[evening_start]
       total = rest.total + evening
       choice = better(choice, Quote { ..rest, total, evenings: rest.evenings + 1 })
@@ -176,7 +168,7 @@ pub fn random_case(seed: u64, around: Int) -> Case {
 pub fn random_calendar_case(seed: u64, around: Int) -> Case {
   var case = random_case(seed, around), rng = random.new(~seed), calendar = Calendar()
   for _ in 0..rng.below(25) {
-    kind = Kind.all[rng.below(3)]
+    kind = [Term.hour, :evening, :day][rng.below(3)]
     form = Form.all[rng.below(3)]
     number = if form is :weekdays { rng.below(7) } else { day_of(around) - 2 + rng.below(8) }
     calendar.set(kind, Days { form, numbers: [number] }, random_price(edit rng, kind))
@@ -204,13 +196,13 @@ pub fn random_free_case(seed: u64, around: Int) -> Case {
     number = if form is :weekdays { rng.below(7) } else { day_of(around) - 2 + rng.below(6) }
     near_fit = (length - 5 + rng.below(80)).clamp(0, 1440)
     minutes = [0, 1440, rng.below(1441), near_fit][rng.below(4)]
-    case.tariff.free_calendar.set(Days { form, numbers: [number] }, minutes)
+    case.tariff.calendar.set(:free, Days { form, numbers: [number] }, minutes)
   }
 
   case
 }
 
-fn random_price(edit rng: random.Rng, kind: Kind) -> Int? {
+fn random_price(edit rng: random.Rng, kind: Term) -> Int? {
   if kind is :hour { return 1 + rng.below(8) }
   if rng.below(5) == 0 { return none }
   if kind is :day and rng.below(4) == 0 { return 0 }

@@ -46,7 +46,7 @@ pub fn price(tariff: Tariff, arrival: Minute, departure: Minute) -> Quote {
       and tally(tariff, bought.tickets) == result.tally()
   }
 
-  claim if tariff.calendar.prices.is_empty() {
+  claim if tickets.has_plain_prices(tariff) {
     result.total
       == result.hours * tariff.hour
         + result.evenings * (tariff.evening?.price else 0)
@@ -71,7 +71,7 @@ pub fn price(tariff: Tariff, arrival: Minute, departure: Minute) -> Quote {
   }
 
   // Without `on` lines for `free`, only the plain line's minutes make a stay free.
-  claim if tariff.free_calendar.minutes.is_empty() {
+  claim if tickets.is_plain(tariff.calendar, :free) {
     result.tally()
       == if departure - arrival <= tariff.free {
         Tally {}
@@ -112,11 +112,11 @@ pub fn price(tariff: Tariff, arrival: Minute, departure: Minute) -> Quote {
     best = Purchase { tickets: tickets.best_tickets(tariff, arrival, departure) }
     tickets.best_can_be_bought(tariff, arrival, departure)
     tickets.only_free_days_cost_nothing(tariff, arrival, departure)
-    if tariff.calendar.prices.is_empty() { tickets.total_adds_up(tariff, best.tickets) }
+    if tickets.has_plain_prices(tariff) { tickets.total_adds_up(tariff, best.tickets) }
   }
 
   quote = best_quote(plans)
-  if tariff.free_calendar.is_empty() or quote.total == 0 { return quote }
+  if not tariff.calendar.varies(:free) or quote.total == 0 { return quote }
   if is_free_if_earlier(tariff, arrival, departure) { Quote {} } else { quote }
 }
 
@@ -137,9 +137,9 @@ pub proof fn longer_never_costs_less(
 
 // Returns the free minutes of the day that `arrival` is in (R17).
 inline fn free_minutes(tariff: Tariff, arrival: Minute) -> Int {
-  if tariff.free_calendar.is_empty() { return tariff.free }
+  if not tariff.calendar.varies(:free) { return tariff.free }
   day = high_reading(tariff.offset, tariff.changes, arrival).floor_div(minutes_per_day)
-  tariff.free_calendar.minutes_on(day, tariff.free)
+  tariff.calendar.free_minutes(day, tariff.free)
 }
 
 // Returns whether an earlier arrival would be within its free minutes at this departure (R18). Of
@@ -161,7 +161,7 @@ fn is_free_if_earlier(tariff: Tariff, arrival: Minute, departure: Minute) -> Boo
 
     day = high_reading(tariff.offset, tariff.changes, since).floor_div(minutes_per_day)
     since = minute_reaching(tariff, (day + 1) * minutes_per_day, since, arrival)
-    if departure - (since - 1) <= tariff.free_calendar.minutes_on(day, tariff.free) { return true }
+    if departure - (since - 1) <= tariff.calendar.free_minutes(day, tariff.free) { return true }
   }
 
   false
@@ -178,12 +178,12 @@ fn stretch_from(tariff: Tariff, now: Minute, departure: Minute) -> Stretch {
   hour_price = tariff.calendar.hour_price(today, tariff.hour)
   var stretch = Stretch { start: now, end: departure, hour_price }
 
-  // Without day tickets or a calendar, nothing changes at midnight.
-  if tariff.day is not none or not tariff.calendar.is_empty() {
+  // Midnight only matters if a day ticket may end then, or the hour ticket's price may change.
+  if tariff.day is not none or tariff.calendar.varies(:day) or tariff.calendar.varies(:hour) {
     stretch.end = minute_reaching(tariff, (today + 1) * minutes_per_day, now, departure)
   }
 
-  if tariff.calendar.price(:day, today, tariff.day) is some(total) {
+  if tariff.calendar.amount(:day, today, tariff.day) is some(total) {
     stretch.day = Plan { quote: Quote { total, days: 1 }, until: stretch.end }
   }
 
@@ -192,7 +192,7 @@ fn stretch_from(tariff: Tariff, now: Minute, departure: Minute) -> Stretch {
     day = (reading - evening.start).floor_div(minutes_per_day)
     last_start = day * minutes_per_day + evening.start
     if reading < last_start + evening.length()
-        and tariff.calendar.price(:evening, day, evening.price) is some(total) {
+        and tariff.calendar.amount(:evening, day, evening.price) is some(total) {
       until = minute_reaching(tariff, last_start + evening.length(), now, departure)
       stretch.evening = Plan { quote: Quote { total, evenings: 1 }, until }
       stretch.end = min(stretch.end, until)
@@ -201,7 +201,7 @@ fn stretch_from(tariff: Tariff, now: Minute, departure: Minute) -> Stretch {
     }
   }
 
-  if not tariff.calendar.is_empty() {
+  if tariff.calendar.varies(:hour) {
     stretch.early_hours = early_hours(tariff, now, today, hour_price)
     if stretch.early_hours.first() is some(soonest) {
       stretch.end = min(stretch.end, soonest.until)

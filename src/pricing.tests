@@ -1,7 +1,7 @@
-import ./calendar { Days, DayPrice, Kind }
+import ./calendar { Amount, Days, Term }
 import ./clock { Change }
 import ./model
-import ./tariff { Evening, FreeMinutes }
+import ./tariff { Evening }
 
 const city = Tariff {
   hour: 250,
@@ -78,8 +78,8 @@ test "arriving earlier never lowers the total (P4)" (seed: u64, earlier: u8) {
     >= price(tariff, arrival, departure).total
 }
 
-fn Tariff.on(take self, day: Int, kind: Kind, price: DayPrice?) -> Tariff {
-  @calendar.set(kind, Days { form: :date, numbers: [day] }, price)
+fn Tariff.on(take self, day: Int, term: Term, amount: Amount?) -> Tariff {
+  @calendar.set(term, Days { form: :date, numbers: [day] }, amount)
   self
 }
 
@@ -145,13 +145,8 @@ test "a longer stay never costs less, whatever the days' prices" (seed: u64, ext
   expect price(tariff, arrival, departure + extra).total >= total
 }
 
-fn Tariff.free_on(take self, day: Int, minutes: FreeMinutes) -> Tariff {
-  @free_calendar.set(Days { form: :date, numbers: [day] }, minutes)
-  self
-}
-
 test "a stay has the free minutes of the day that it arrives in, be they more or fewer" {
-  tariff = city.free_on(1, 120).free_on(3, 0)
+  tariff = city.on(1, :free, 120).on(3, :free, 0)
   expect price(tariff, at(24, 0), at(26, 0)) == Quote {}
   expect price(tariff, at(24, 0), at(26, 1)) == Quote { total: 600, evenings: 1 }
   expect price(tariff, at(23, 59), at(24, 10)) == Quote { total: 250, hours: 1 }
@@ -161,35 +156,35 @@ test "a stay has the free minutes of the day that it arrives in, be they more or
 
 test "a clock set back across midnight doesn't bring yesterday's free minutes back" {
   changes: List<Change> = [Change { at: at(24, 30), offset: -60 }]
-  tariff = Tariff { hour: 100, offset: 0, changes }.free_on(1, 120)
+  tariff = Tariff { hour: 100, offset: 0, changes }.on(1, :free, 120)
   expect price(tariff, at(24, 40), at(26, 40)) == Quote {}
 }
 
 test "a stay is let off if arriving the day before would have made it free (R18)" {
-  tariff = city.free_on(0, 120)
+  tariff = city.on(0, :free, 120)
   expect price(tariff, each(at(23, 59), at(24, 0), at(25, 0)), at(25, 59)) == Quote {}
   expect price(tariff, at(25, 0), at(26, 0)) == Quote { total: 250, hours: 1 }
   expect price(tariff, at(23, 58), at(25, 59)) == Quote { total: 600, evenings: 1 }
-  expect price(city.free_on(0, 1440), at(47, 0), at(47, 59)) == Quote {}
-  expect price(city.free_on(0, 1440), at(47, 0), at(48, 0)) == Quote { total: 250, hours: 1 }
+  expect price(city.on(0, :free, 1440), at(47, 0), at(47, 59)) == Quote {}
+  expect price(city.on(0, :free, 1440), at(47, 0), at(48, 0)) == Quote { total: 250, hours: 1 }
 }
 
 test "a stay in a free day keeps its ticket, as arriving earlier wouldn't cost less" {
-  expect price(city.free_on(0, 120).on(1, :day, 0), at(24, 10), at(25, 0)) == Quote { days: 1 }
+  expect price(city.on(0, :free, 120).on(1, :day, 0), at(24, 10), at(25, 0)) == Quote { days: 1 }
 }
 
 test "R18 looks back past a short day, but not to one that the clock skips" {
   // Day 0 ends at minute 2280, and day 1 at 2300.
   short = Tariff { hour: 250, offset: -840, changes: [Change { at: 2300, offset: 840 }] }
-  expect price(short.free_on(0, 60), 2310, 2339) == Quote {}
-  expect price(short.free_on(0, 60), 2310, 2340) == Quote { total: 250, hours: 1 }
+  expect price(short.on(0, :free, 60), 2310, 2339) == Quote {}
+  expect price(short.on(0, :free, 60), 2310, 2340) == Quote { total: 250, hours: 1 }
 
   skipping = Tariff { hour: 250, offset: -720, changes: [Change { at: at(36, 0), offset: 720 }] }
-  expect price(skipping.free_on(1, 120), at(36, 0), at(36, 30)) == Quote { total: 250, hours: 1 }
+  expect price(skipping.on(1, :free, 120), at(36, 0), at(36, 30)) == Quote { total: 250, hours: 1 }
 }
 
 test "R18 can look back from the earliest stay that can be priced" {
-  expect price(city.free_on(0, 1), -clock.max_minute, -clock.max_minute + 30).total == 250
+  expect price(city.on(0, :free, 1), -clock.max_minute, -clock.max_minute + 30).total == 250
 }
 
 test "the price matches the plain model, whatever the days' free minutes" (seed: u64) {

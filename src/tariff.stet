@@ -1,7 +1,6 @@
 // What a car park sells, and at what price.
 import ./calendar { Calendar }
 import ./clock { Changes, Offset, TimeOfDay, minutes_per_day }
-import ./free_calendar { FreeCalendar }
 
 pub const max_price = 1_000_000
 pub const max_free_minutes = 1440
@@ -12,7 +11,7 @@ pub type FreeMinutes = Int where 0 <= it <= max_free_minutes
 
 pub data Evening { price: Price, start: TimeOfDay, end: TimeOfDay }
 
-// The prices and `free` are those of the plain lines, which the calendars outrank. A ticket with no
+// The prices and `free` are those of the plain lines, which the calendar outranks. A ticket with no
 // price isn't sold, and nor is any evening ticket if `evening` is none.
 pub data Tariff {
   hour: Price,
@@ -22,7 +21,6 @@ pub data Tariff {
   offset: Offset,
   changes: Changes = [],
   calendar: Calendar = Calendar(),
-  free_calendar: FreeCalendar = FreeCalendar(),
 }
 
 // An evening that ends when it starts lasts a whole day (R6).

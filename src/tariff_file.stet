@@ -1,11 +1,10 @@
 // Reads the text of a tariff file.
 part proofs/tariff_file
 
-import ./calendar { Calendar, DayPrice, Kind, is_allowed }
+import ./calendar { Amount, Calendar, Term, is_allowed }
 import ./clock { Change, Changes, Offset }
 import ./fields
 import ./forms
-import ./free_calendar { FreeCalendar }
 import ./tariff { Evening, FreeMinutes, Price, Tariff }
 import ./tariff_rules as rules { Entry }
 
@@ -50,7 +49,6 @@ type Draft {
   offset: Offset? = none,
   changes: Changes = [],
   calendar: Calendar = Calendar(),
-  free_calendar: FreeCalendar = FreeCalendar(),
   on_line_count: OnLineCount = 0,
   needs_evening: Bool = false,
 }
@@ -102,7 +100,6 @@ pub fn parse(text: [u8]) -> Tariff {
     offset,
     changes: draft.changes,
     calendar: draft.calendar,
-    free_calendar: draft.free_calendar,
   }
 }
 
@@ -125,6 +122,10 @@ fn Draft.add_line(edit self, line: [u8], earlier: ProofOnly<List<Entry>>) {
   if values.size < keyword.value_count { fail Mistake.missing }
   if values.size > keyword.value_count { fail Mistake.malformed }
 
+  // Without these two steps, the proof takes most of a minute.
+  prove words == forms.fields(line) and entry == (rules.setting(words) else :malformed)
+  prove entry is :on(_, _, _) or rules.fill(earlier + [entry], @calendar)
+
   match keyword {
     :hour => set_once(edit @hour, parse_price(values[0]))
     :day => set_once(edit @day, parse_price(values[0]))
@@ -142,25 +143,32 @@ fn Draft.add_line(edit self, line: [u8], earlier: ProofOnly<List<Entry>>) {
       if @changes.last() is some(last) and at <= last.at { fail Mistake.order }
       @changes.push(Change { at, offset })
     }
-    :on if values[1] == "free" => {
-      days = well_formed(fields.parse_days(values[0]))
-      minutes = parse_minutes(values[2])
-      if days.numbers.is_empty() or @on_line_count == max_on_lines { fail Mistake.range }
-      if @free_calendar.has_any(days) { fail Mistake.repeated }
-      @free_calendar.set(days, minutes)
-      @on_line_count += 1
-    }
-    :on => {
-      days = well_formed(fields.parse_days(values[0]))
-      kind = well_formed(Kind.from_name(well_formed(values[1].utf8())))
-      price = parse_on_price(kind, values[2])
-      if days.numbers.is_empty() or @on_line_count == max_on_lines { fail Mistake.range }
-      if @calendar.has_any(kind, days) { fail Mistake.repeated }
-      @calendar.set(kind, days, price)
-      @on_line_count += 1
-      if kind is :evening { @needs_evening = true }
-    }
+    :on => @add_on_line(values, earlier, proof_only(entry))
   }
+}
+
+fn Draft.add_on_line(
+  edit self,
+  values: [[u8]],
+  earlier: ProofOnly<List<Entry>>,
+  entry: ProofOnly<Entry>,
+) {
+  proved require @records(earlier) and values.size == 3
+  proved require entry == (rules.on_line(values[0], values[1], values[2]) else :malformed)
+  claim if succeeds {
+    rules.mistake(earlier, entry) is none and @records(earlier + [entry])
+  }
+
+  claim if fails mistake { rules.mistake(earlier, entry) == mistake.name }
+
+  days = well_formed(fields.parse_days(values[0]))
+  term = well_formed(Term.from_name(well_formed(values[1].utf8())))
+  amount = parse_amount(term, values[2])
+  if days.numbers.is_empty() or @on_line_count == max_on_lines { fail Mistake.range }
+  if @calendar.has_any(term, days) { fail Mistake.repeated }
+  @calendar.set(term, days, amount)
+  @on_line_count += 1
+  if term is :evening { @needs_evening = true }
 }
 
 fn parse_price(field: [u8]) -> Price {
@@ -172,11 +180,11 @@ fn parse_minutes(field: [u8]) -> FreeMinutes {
 }
 
 // Returns none for a ticket that isn't sold.
-fn parse_on_price(kind: Kind, field: [u8]) -> DayPrice? {
-  if field == "none" and is_allowed(kind, none) { return none }
-  price = DayPrice.of(well_formed(fields.parse_number(field))) else fail Mistake.range
-  if not is_allowed(kind, price) { fail Mistake.range }
-  price
+fn parse_amount(term: Term, field: [u8]) -> Amount? {
+  if field == "none" and is_allowed(term, none) { return none }
+  amount = Amount.of(well_formed(fields.parse_number(field))) else fail Mistake.range
+  if not is_allowed(term, amount) { fail Mistake.range }
+  amount
 }
 
 fn well_formed<T>(take parsed: T?) -> T { parsed else fail Mistake.malformed }

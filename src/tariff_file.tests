@@ -114,11 +114,11 @@ test "the 1,001st `on` line is out of range, even if it's repeated too" {
 test "an `on` line for `free` sets the free minutes of each of its days, and no price" {
   text = "on sun,sat free 0120\nhour 1\non 2000-01-01/2000-01-02 free 1440\noffset Z\n"
     + "on 2000-01-01 free 0"
-  var free_calendar = FreeCalendar()
-  free_calendar.set(calendar.Days { form: :weekdays, numbers: [5, 6] }, 120)
-  free_calendar.set(calendar.Days { form: :span, numbers: [10_957, 10_958] }, 1440)
-  free_calendar.set(calendar.Days { form: :date, numbers: [10_957] }, 0)
-  expect parse(text) == Tariff { hour: 1, offset: 0, free_calendar }
+  var expected = Calendar()
+  expected.set(:free, calendar.Days { form: :weekdays, numbers: [5, 6] }, 120)
+  expected.set(:free, calendar.Days { form: :span, numbers: [10_957, 10_958] }, 1440)
+  expected.set(:free, calendar.Days { form: :date, numbers: [10_957] }, 0)
+  expect parse(text) == Tariff { hour: 1, offset: 0, calendar: expected }
 }
 
 test "a bad `on` line for `free` gets the first word that applies" {

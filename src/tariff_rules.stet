@@ -2,9 +2,8 @@
 //
 // Only claims use these definitions. They follow the words of SPEC.md, and share no code or
 // constant with the reader that they judge.
-import ./calendar { Calendar, Form, Kind, Slot }
+import ./calendar { Calendar, Form, Slot, Term }
 import ./forms
-import ./free_calendar { FreeCalendar, FreeSlot }
 import ./tariff { Tariff }
 
 // What a line says, taken alone.
@@ -18,8 +17,7 @@ pub spec type Entry =
   | free(Int)
   | offset(Int)
   | change(at: Int, offset: Int)
-  | on(days: forms.Days, kind: Kind, price: Int?)
-  | on_free(days: forms.Days, minutes: Int)
+  | on(days: forms.Days, term: Term, amount: Int?)
 
 pub spec fn entry(line: [u8]) -> Entry {
   opaque
@@ -57,20 +55,22 @@ pub spec fn setting(fields: [[u8]]) -> Entry? {
     return :evening(try forms.number(first), try forms.clock(second), try forms.clock(third))
   }
 
-  if second == "free" {
-    return :on_free(try forms.days(first), try forms.number(third))
-  }
-
-  if third == "none" and second != "hour" {
-    return :on(try forms.days(first), try kind_named(second), none)
-  }
-
-  :on(try forms.days(first), try kind_named(second), try forms.number(third))
+  on_line(first, second, third)
 }
 
-pub spec fn kind_named(field: [u8]) -> Kind? {
+// The three fields after `on`.
+pub spec fn on_line(when: [u8], what: [u8], amount: [u8]) -> Entry? {
+  opaque
+
+  term = try term_named(what)
+  if amount == "none" and term is :evening | :day { return :on(try forms.days(when), term, none) }
+  :on(try forms.days(when), term, try forms.number(amount))
+}
+
+pub spec fn term_named(field: [u8]) -> Term? {
   if field == "hour" { return :hour }
-  if field == "evening" { :evening } else if field == "day" { :day } else { none }
+  if field == "evening" { return :evening }
+  if field == "day" { :day } else if field == "free" { :free } else { none }
 }
 
 pub spec fn entries(lines: [[u8]]) -> [Entry] { lines.map(line => entry(line)) }
@@ -81,37 +81,23 @@ pub spec fn days(all: [Entry]) -> [Entry] { all.filter(each => each is :day(_)) 
 pub spec fn frees(all: [Entry]) -> [Entry] { all.filter(each => each is :free(_)) }
 pub spec fn offsets(all: [Entry]) -> [Entry] { all.filter(each => each is :offset(_)) }
 pub spec fn changes(all: [Entry]) -> [Entry] { all.filter(each => each is :change(_, _)) }
-
-pub spec fn on_lines(all: [Entry]) -> [Entry] {
-  all.filter(each => each is :on(_, _, _) | :on_free(_, _))
-}
+pub spec fn on_lines(all: [Entry]) -> [Entry] { all.filter(each => each is :on(_, _, _)) }
 
 pub spec fn has_on_evening(all: [Entry]) -> Bool { all.any(each => each is :on(_, :evening, _)) }
 
-// The PRICE in the `on` line that names this day for this kind, in this form. It's none if no line
-// does, and `some(none)` if the line says `none`.
-pub spec fn on_price(all: [Entry], kind: Kind, form: Form, day: Int) -> Int?? {
+// The PRICE or MINUTES in the `on` line that names this day for this term, in this form. It's none
+// if no line does, and `some(none)` if the line says `none`.
+pub spec fn written_amount(all: [Entry], term: Term, form: Form, day: Int) -> Int?? {
   decreases all.size
 
-  if (try all.last()) is :on(days, its_kind, price)
-      and its_kind == kind
+  if (try all.last()) is :on(days, its_term, amount)
+      and its_term == term
       and days.form == form
       and days.numbers.has(day) {
-    return some(price)
+    return some(amount)
   }
 
-  on_price(all[..all.size - 1], kind, form, day)
-}
-
-// The MINUTES in the `on` line for `free` that names this day in this form, if there is one.
-pub spec fn on_minutes(all: [Entry], form: Form, day: Int) -> Int? {
-  decreases all.size
-
-  if (try all.last()) is :on_free(days, minutes) and days.form == form and days.numbers.has(day) {
-    return minutes
-  }
-
-  on_minutes(all[..all.size - 1], form, day)
+  written_amount(all[..all.size - 1], term, form, day)
 }
 
 // The word for what's wrong with a line that follows the `earlier` ones, or none if it's good.
@@ -130,20 +116,12 @@ pub spec fn mistake(earlier: [Entry], line: Entry) -> [u8]? {
       if changes(earlier).last() is some(:change(previous, _)) and at <= previous { return "order" }
       none
     }
-    :on(days, kind, price) => {
-      least = if kind is :day { 0 } else { 1 }
-      if price is some(amount) and not (least <= amount <= 1_000_000) { return "range" }
+    :on(days, term, amount) => {
+      least = if term is :day | :free { 0 } else { 1 }
+      most = if term is :free { 1440 } else { 1_000_000 }
+      if amount is some(number) and not (least <= number <= most) { return "range" }
       if days.numbers.size == 0 or on_lines(earlier).size >= 1000 { return "range" }
-      if any day in days.numbers { on_price(earlier, kind, days.form, day) is not none } {
-        return "repeated"
-      }
-
-      none
-    }
-    :on_free(days, minutes) => {
-      if not (0 <= minutes <= 1440) { return "range" }
-      if days.numbers.size == 0 or on_lines(earlier).size >= 1000 { return "range" }
-      if any day in days.numbers { on_minutes(earlier, days.form, day) is not none } {
+      if any day in days.numbers { written_amount(earlier, term, days.form, day) is not none } {
         return "repeated"
       }
 
@@ -170,17 +148,14 @@ pub spec fn is_first_mistake(all: [Entry], number: Int, word: [u8]) -> Bool {
     and mistake(all[..number - 1], all[number - 1]) == word
 }
 
-// The calendar has just the prices that the `on` lines set.
+// The calendar has just the prices and free minutes that the `on` lines set.
 pub spec fn fill(all: [Entry], calendar: Calendar) -> Bool {
-  every slot: Slot {
-    calendar.prices.get(slot) == on_price(all, slot.kind, slot.form, slot.number)
-  }
-}
+  opaque
 
-// The calendar has just the free minutes that the `on` lines set.
-pub spec fn fill_free(all: [Entry], calendar: FreeCalendar) -> Bool {
-  every slot: FreeSlot {
-    calendar.minutes.get(slot) == on_minutes(all, slot.form, slot.number)
+  every term: Term {
+    every slot: Slot {
+      calendar.by_term[Int(term)].get(slot) == written_amount(all, term, slot.form, slot.number)
+    }
   }
 }
 
@@ -196,6 +171,5 @@ pub spec fn spells(text: [u8], tariff: Tariff) -> Bool {
     and offsets(all) == [:offset(tariff.offset)]
     and changes(all) == tariff.changes.map(change => Entry.change(change.at, change.offset))
     and fill(all, tariff.calendar)
-    and fill_free(all, tariff.free_calendar)
     and (evenings(all).size > 0 or not has_on_evening(all))
 }

@@ -5,9 +5,8 @@
 // constant with the search that they judge.
 part proofs/tickets
 
-import ./calendar { Calendar, Form, Kind, Slot }
+import ./calendar { Calendar, Form, Slot, Term }
 import ./clock
-import ./free_calendar { FreeCalendar, FreeSlot }
 import ./tariff { Tariff }
 
 // An hour ticket has its first minute, and the others have a day number.
@@ -25,37 +24,49 @@ pub spec fn high(tariff: Tariff, minute: Int) -> Int {
 
 pub spec fn day_of(tariff: Tariff, minute: Int) -> Int { high(tariff, minute).floor_div(1440) }
 
-// The price that an `on` line sets, if one does. No line names a day that's too far off for an Int.
-pub spec fn on_price(calendar: Calendar, kind: Kind, form: Form, number: Int) -> Int?? {
+// No `on` line sets this term.
+pub spec fn is_plain(calendar: Calendar, term: Term) -> Bool {
+  calendar.by_term[Int(term)].is_empty()
+}
+
+// No `on` line sets a price.
+pub spec fn has_plain_prices(tariff: Tariff) -> Bool {
+  is_plain(tariff.calendar, :hour)
+    and is_plain(tariff.calendar, :evening)
+    and is_plain(tariff.calendar, :day)
+}
+
+// What an `on` line sets, if one does. No line names a day that's too far off for an Int.
+pub spec fn in_calendar(calendar: Calendar, term: Term, form: Form, number: Int) -> Int?? {
   if not (Int.min_value() <= number <= Int.max_value()) { return none }
-  calendar.prices.get(Slot { kind, form, number })
+  calendar.by_term[Int(term)].get(Slot { form, number })
 }
 
 // A date outranks a span, which outranks weekdays, which outrank the plain line.
-pub spec fn price_on(calendar: Calendar, kind: Kind, day: Int, plain: Int?) -> Int? {
+pub spec fn amount_on(calendar: Calendar, term: Term, day: Int, plain: Int?) -> Int? {
   opaque
 
-  claim if calendar.prices.is_empty() { result == plain }
-  claim result == plain
-    or if result is some(price) {
-      price > 0 or (price == 0 and kind is :day)
-    } else {
-      kind is not :hour
-    }
+  claim if is_plain(calendar, term) { result == plain }
+  claim result == plain or match term {
+    :hour => result is some(price) and price > 0
+    :evening => if result is some(price) { price > 0 }
+    :day => if result is some(price) { price >= 0 }
+    :free => result is some(minutes) and 0 <= minutes <= 1440
+  }
 
   weekday = (day + 3).floor_mod(7)  // Day 0 is a Thursday, which is 3 days after a Monday.
-  if on_price(calendar, kind, :date, day) is some(price) { return price }
-  if on_price(calendar, kind, :span, day) is some(price) { return price }
-  if on_price(calendar, kind, :weekdays, weekday) is some(price) { return price }
+  if in_calendar(calendar, term, :date, day) is some(amount) { return amount }
+  if in_calendar(calendar, term, :span, day) is some(amount) { return amount }
+  if in_calendar(calendar, term, :weekdays, weekday) is some(amount) { return amount }
   plain
 }
 
 // Is none for a ticket that isn't sold.
 pub spec fn price_of(tariff: Tariff, ticket: Ticket) -> Int? {
   match ticket {
-    :hour(first) => price_on(tariff.calendar, :hour, day_of(tariff, first), tariff.hour)
-    :evening(day) => price_on(tariff.calendar, :evening, day, (try tariff.evening).price)
-    :day(day) => price_on(tariff.calendar, :day, day, tariff.day)
+    :hour(first) => amount_on(tariff.calendar, :hour, day_of(tariff, first), tariff.hour)
+    :evening(day) => amount_on(tariff.calendar, :evening, day, (try tariff.evening).price)
+    :day(day) => amount_on(tariff.calendar, :day, day, tariff.day)
   }
 }
 
@@ -82,28 +93,10 @@ pub spec fn is_all_in_free_days(tariff: Tariff, arrival: Int, departure: Int) ->
   every minute in arrival..departure { is_in_free_day(tariff, minute) }
 }
 
-// The free minutes that an `on` line sets, if one does.
-pub spec fn on_free(calendar: FreeCalendar, form: Form, number: Int) -> Int? {
-  if not (Int.min_value() <= number <= Int.max_value()) { return none }
-  calendar.minutes.get(FreeSlot { form, number })
-}
-
-// The lines are ranked as they are for prices.
-pub spec fn free_minutes_on(calendar: FreeCalendar, day: Int, plain: Int) -> Int {
-  opaque
-
-  claim if calendar.minutes.is_empty() { result == plain }
-  claim result == plain or 0 <= result <= 1440
-
-  if on_free(calendar, :date, day) is some(minutes) { return minutes }
-  if on_free(calendar, :span, day) is some(minutes) { return minutes }
-  if on_free(calendar, :weekdays, (day + 3).floor_mod(7)) is some(minutes) { return minutes }
-  plain
-}
-
 // R17: a stay has the free minutes of the day that it arrives in.
 pub spec fn is_within_free_minutes(tariff: Tariff, arrival: Int, departure: Int) -> Bool {
-  departure - arrival <= free_minutes_on(tariff.free_calendar, day_of(tariff, arrival), tariff.free)
+  amount_on(tariff.calendar, :free, day_of(tariff, arrival), tariff.free) is some(minutes)
+    and departure - arrival <= minutes
 }
 
 pub spec fn is_free_if_earlier(tariff: Tariff, arrival: Int, departure: Int) -> Bool {

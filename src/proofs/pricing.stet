@@ -101,7 +101,7 @@ spec fn is_stretch(tariff: Tariff, stretch: Stretch, departure: Int) -> Bool {
     and are_early_hours(tariff, stretch.early_hours, stretch.start, stretch.hour_price)
     and (every offer in stretch.early_hours { stretch.end <= offer.until })
     and every minute in stretch.start..stretch.end {
-      ((tariff.day is none and tariff.calendar.prices.is_empty())
+      ((tariff.day is none and tickets.is_plain(tariff.calendar, :day))
           or tickets.day_at(tariff, minute) == day)
         and (tariff.evening is none or tickets.evening_at(tariff, minute) == evening)
         and tickets.price_of(tariff, :hour(minute)) == stretch.hour_price

@@ -12,7 +12,6 @@ spec fn Draft.records(self, all: [Entry]) -> Bool {
     and rules.changes(all) == @changes.map(change => Entry.change(change.at, change.offset))
     and @changes.size <= 400
     and rules.fill(all, @calendar)
-    and rules.fill_free(all, @free_calendar)
     and rules.on_lines(all).size == @on_line_count
     and rules.has_on_evening(all) == @needs_evening
 }

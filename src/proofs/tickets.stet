@@ -173,7 +173,7 @@ pub proof fn nothing_beats_best(tariff: Tariff, tickets: [Ticket], start: Int, e
 }
 
 pub proof fn total_adds_up(tariff: Tariff, tickets: [Ticket]) {
-  require tariff.calendar.prices.is_empty()
+  require has_plain_prices(tariff)
   require every ticket in tickets { price_of(tariff, ticket) is not none }
   decreases tickets.size
 
