@@ -112,6 +112,12 @@ pub fn first_minute_reading(
   }
 }
 
+// Returns the number of the day that a reading falls in. Day 0 is 1970-01-01.
+pub inline fn day_of_reading(reading: Int) -> Int { reading.floor_div(minutes_per_day) }
+
+// Returns the reading at which the next day begins.
+pub inline fn midnight_after(day: Int) -> Int { (day + 1) * minutes_per_day }
+
 // Returns how many of the changes have been made at or before `minute`.
 fn count_made_by(changes: Changes, minute: Int) -> Int {
   claim has_made(changes, result, minute)

@@ -1,4 +1,4 @@
-// Finds the cheapest tickets that cover a stay.
+// Prices a stay: finds the cheapest tickets that cover it, unless free minutes let it off.
 //
 // The stay is cut into stretches, in each of which the same tickets are worth buying at the same
 // prices, so a day has three or four. The search crosses one stretch at a time, and keeps the few
@@ -6,7 +6,8 @@
 part proofs/pricing, proofs/pruning
 
 import ./clock {
-  Minute, EarlyMinute, first_minute_reading, high_reading, minutes_per_day, minutes_per_hour,
+  Minute, EarlyMinute, day_of_reading, first_minute_reading, high_reading, midnight_after,
+  minutes_per_day, minutes_per_hour,
 }
 import ./tariff { Price, Tariff, max_free_minutes, max_price }
 import ./tickets { Purchase, Tally, Ticket, covers_stay, high, tally }
@@ -35,22 +36,24 @@ data Stretch {
   early_hours: List<Plan> = [],  // These start on an earlier day, and are cheaper.
 }
 
-// Prices the minutes from `arrival` to `departure - 1`.
-pub fn price(tariff: Tariff, arrival: Minute, departure: Minute) -> Quote {
+// Prices the minutes from `arrival` to `departure - 1`. Its claims are its whole contract, and the
+// four lemmas after it say what follows from them. It's inline so that a stay within its free
+// minutes doesn't pay for a call.
+pub inline fn price(tariff: Tariff, arrival: Minute, departure: Minute) -> Quote {
   require arrival <= departure
   spec is_free = tickets.needs_no_ticket(tariff, arrival, departure)
+
+  // R8, R9 and R18: a stay gets no tickets if free minutes let it off, and otherwise the best ones.
+  claim if is_free {
+    result == Quote {}
+  } else {
+    result.tally() == tickets.best(tariff, arrival, departure)
+  }
 
   // P1: the quote is for tickets that cover the stay, and its total is what they cost.
   claim is_free or any bought: Purchase {
     covers_stay(tariff, bought.tickets, arrival, departure)
       and tally(tariff, bought.tickets) == result.tally()
-  }
-
-  claim if tickets.has_plain_prices(tariff) {
-    result.total
-      == result.hours * tariff.hour
-        + result.evenings * (tariff.evening?.price else 0)
-        + result.days * (tariff.day else 0)
   }
 
   // P1 and R9: no tickets that cover the stay cost less, or win a tie.
@@ -62,30 +65,114 @@ pub fn price(tariff: Tariff, arrival: Minute, departure: Minute) -> Quote {
     tickets.nothing_beats_best(tariff, rival.tickets, arrival, departure)
   }
 
-  // P2 and R8: a stay costs nothing just when it needs no ticket, or is all in free days.
+  // P2: a stay costs nothing just when it needs no ticket, or is all in free days.
   claim (result.total == 0) == (is_free or tickets.is_all_in_free_days(tariff, arrival, departure))
-  claim if is_free {
-    result == Quote {}
-  } else {
-    result.tally() == tickets.best(tariff, arrival, departure)
-  }
-
-  // Without `on` lines for `free`, only the plain line's minutes make a stay free.
-  claim if tickets.is_plain(tariff.calendar, :free) {
-    result.tally()
-      == if departure - arrival <= tariff.free {
-        Tally {}
-      } else {
-        tickets.best(tariff, arrival, departure)
-      }
-  }
-
-  // However the days' free minutes follow one another, nobody is let off for more than a day.
-  claim if departure - arrival > 1440 { result.tally() == tickets.best(tariff, arrival, departure) }
   claim never panics
   claim terminates
 
-  if departure - arrival <= free_minutes(tariff, arrival) { return Quote {} }
+  proof {
+    best = Purchase { tickets: tickets.best_tickets(tariff, arrival, departure) }
+    tickets.best_can_be_bought(tariff, arrival, departure)
+    tickets.only_free_days_cost_nothing(tariff, arrival, departure)
+  }
+
+  if is_within_free_minutes(tariff, arrival, departure) { return Quote {} }
+  quote = search(tariff, arrival, departure)
+
+  // R18 needs the search's answer, since it only lets off a stay that would cost something. One
+  // that's all in free days keeps its tickets (R15).
+  if quote.total > 0 and is_free_if_earlier(tariff, arrival, departure) { Quote {} } else { quote }
+}
+
+// P2 and P4: leaving later or arriving earlier never costs less.
+pub proof fn longer_never_costs_less(
+  tariff: Tariff,
+  earlier: Minute,
+  arrival: Minute,
+  departure: Minute,
+  later: Minute,
+) {
+  require earlier <= arrival <= departure <= later
+  claim price(tariff, arrival, departure).total <= price(tariff, earlier, later).total
+
+  // The tickets for the longer stay would cover the shorter one too.
+  tickets.part_costs_no_more(tariff, earlier, later, arrival, departure)
+}
+
+// With no `on` line for a price, the total is the counts times the plain lines' prices.
+pub proof fn plain_prices_add_up(tariff: Tariff, arrival: Minute, departure: Minute) {
+  require arrival <= departure and tickets.has_plain_prices(tariff)
+
+  spec quote = price(tariff, arrival, departure)
+  claim quote.total
+    == quote.hours * tariff.hour
+      + quote.evenings * (tariff.evening?.price else 0)
+      + quote.days * (tariff.day else 0)
+
+  tickets.best_can_be_bought(tariff, arrival, departure)
+  tickets.total_adds_up(tariff, tickets.best_tickets(tariff, arrival, departure))
+}
+
+// With no `on` line for `free`, only the plain line's minutes let a stay off.
+pub proof fn plain_free_minutes_decide(tariff: Tariff, arrival: Minute, departure: Minute) {
+  require arrival <= departure and tickets.is_plain(tariff.calendar, :free)
+  claim price(tariff, arrival, departure).tally()
+    == if departure - arrival <= tariff.free {
+      Tally {}
+    } else {
+      tickets.best(tariff, arrival, departure)
+    }
+}
+
+// However the days' free minutes follow one another, nobody is let off for more than a day.
+pub proof fn over_a_day_is_never_let_off(tariff: Tariff, arrival: Minute, departure: Minute) {
+  require departure - arrival > 1440
+  claim price(tariff, arrival, departure).tally() == tickets.best(tariff, arrival, departure)
+}
+
+// A stay has the free minutes of the day that it arrives in (R8 and R17).
+inline fn is_within_free_minutes(tariff: Tariff, arrival: Minute, departure: Minute) -> Bool {
+  claim result == tickets.is_within_free_minutes(tariff, arrival, departure)
+
+  // Working out the day takes time, and is only needed if the free minutes vary.
+  if not tariff.calendar.varies(:free) { return departure - arrival <= tariff.free }
+  departure - arrival <= tariff.calendar.free_minutes(day_of(tariff, arrival), tariff.free)
+}
+
+// Returns whether an earlier arrival would be within its free minutes at this departure (R18). Of
+// each day's minutes, only the last needs trying.
+fn is_free_if_earlier(tariff: Tariff, arrival: Minute, departure: Minute) -> Bool {
+  proved require not tickets.is_within_free_minutes(tariff, arrival, departure)
+  claim result == tickets.is_free_if_earlier(tariff, arrival, departure)
+  claim terminates
+
+  // This stay is too long for its own free minutes, so a longer one would need a day with more.
+  if not tariff.calendar.varies(:free) { return false }
+
+  var since: EarlyMinute = departure - max_free_minutes
+  while since < arrival {
+    // No arrival before `since` is free, as it's over a day ago or its day's last minute wasn't.
+    invariant every earlier: Int {
+      if earlier < since {
+        not tickets.is_within_free_minutes(tariff, earlier, departure)
+      }
+    }
+
+    decreases arrival - since
+
+    day = day_of(tariff, since)
+    since = minute_reaching(tariff, midnight_after(day), since, arrival)
+    if departure - (since - 1) <= tariff.calendar.free_minutes(day, tariff.free) { return true }
+  }
+
+  false
+}
+
+// Returns the best tickets that cover the whole stay, whatever its free minutes (R9).
+fn search(tariff: Tariff, arrival: Minute, departure: Minute) -> Quote {
+  proved require arrival <= departure
+  claim result.tally() == tickets.best(tariff, arrival, departure)
+  claim terminates
 
   spec goal = Goal { departure, best: tickets.best(tariff, arrival, departure) }
   var plans: List<Plan> = [Plan { quote: Quote {}, until: arrival }], now: Minute = arrival
@@ -107,64 +194,8 @@ pub fn price(tariff: Tariff, arrival: Minute, departure: Minute) -> Quote {
     now = stretch.end
   }
 
-  proof {
-    prove every plan in plans { outcome(tariff, plan, departure) == plan.quote.tally() }
-    best = Purchase { tickets: tickets.best_tickets(tariff, arrival, departure) }
-    tickets.best_can_be_bought(tariff, arrival, departure)
-    tickets.only_free_days_cost_nothing(tariff, arrival, departure)
-    if tickets.has_plain_prices(tariff) { tickets.total_adds_up(tariff, best.tickets) }
-  }
-
-  quote = best_quote(plans)
-  if not tariff.calendar.varies(:free) or quote.total == 0 { return quote }
-  if is_free_if_earlier(tariff, arrival, departure) { Quote {} } else { quote }
-}
-
-// P2 and P4: leaving later or arriving earlier never costs less.
-pub proof fn longer_never_costs_less(
-  tariff: Tariff,
-  earlier: Minute,
-  arrival: Minute,
-  departure: Minute,
-  later: Minute,
-) {
-  require earlier <= arrival <= departure <= later
-  claim price(tariff, arrival, departure).total <= price(tariff, earlier, later).total
-
-  // The tickets for the longer stay would cover the shorter one too.
-  tickets.part_costs_no_more(tariff, earlier, later, arrival, departure)
-}
-
-// Returns the free minutes of the day that `arrival` is in (R17).
-inline fn free_minutes(tariff: Tariff, arrival: Minute) -> Int {
-  if not tariff.calendar.varies(:free) { return tariff.free }
-  day = high_reading(tariff.offset, tariff.changes, arrival).floor_div(minutes_per_day)
-  tariff.calendar.free_minutes(day, tariff.free)
-}
-
-// Returns whether an earlier arrival would be within its free minutes at this departure (R18). Of
-// each day's minutes, only the last needs trying.
-fn is_free_if_earlier(tariff: Tariff, arrival: Minute, departure: Minute) -> Bool {
-  claim result == tickets.is_free_if_earlier(tariff, arrival, departure)
-  claim terminates
-
-  var since: EarlyMinute = departure - max_free_minutes
-  while since < arrival {
-    // No arrival before `since` is free, as it's over a day ago or its day's last minute wasn't.
-    invariant every earlier: Int {
-      if earlier < since {
-        not tickets.is_within_free_minutes(tariff, earlier, departure)
-      }
-    }
-
-    decreases arrival - since
-
-    day = high_reading(tariff.offset, tariff.changes, since).floor_div(minutes_per_day)
-    since = minute_reaching(tariff, (day + 1) * minutes_per_day, since, arrival)
-    if departure - (since - 1) <= tariff.calendar.free_minutes(day, tariff.free) { return true }
-  }
-
-  false
+  prove every plan in plans { outcome(tariff, plan, departure) == plan.quote.tally() }
+  best_quote(plans)
 }
 
 // Returns the stretch that begins at `now`. Nothing in it goes past `departure`.
@@ -174,13 +205,13 @@ fn stretch_from(tariff: Tariff, now: Minute, departure: Minute) -> Stretch {
   claim terminates
 
   reading = high_reading(tariff.offset, tariff.changes, now)
-  today = reading.floor_div(minutes_per_day)
+  today = day_of_reading(reading)
   hour_price = tariff.calendar.hour_price(today, tariff.hour)
   var stretch = Stretch { start: now, end: departure, hour_price }
 
   // Midnight only matters if a day ticket may end then, or the hour ticket's price may change.
   if tariff.day is not none or tariff.calendar.varies(:day) or tariff.calendar.varies(:hour) {
-    stretch.end = minute_reaching(tariff, (today + 1) * minutes_per_day, now, departure)
+    stretch.end = minute_reaching(tariff, midnight_after(today), now, departure)
   }
 
   if tariff.calendar.amount(:day, today, tariff.day) is some(total) {
@@ -189,7 +220,7 @@ fn stretch_from(tariff: Tariff, now: Minute, departure: Minute) -> Stretch {
 
   if tariff.evening is some(evening) {
     // After midnight, this may still be yesterday's evening (R13).
-    day = (reading - evening.start).floor_div(minutes_per_day)
+    day = day_of_reading(reading - evening.start)
     last_start = day * minutes_per_day + evening.start
     if reading < last_start + evening.length()
         and tariff.calendar.amount(:evening, day, evening.price) is some(total) {
@@ -234,15 +265,20 @@ fn early_hours(tariff: Tariff, now: Minute, today: Int, todays_price: Price) -> 
       clock.high_never_falls(tariff.offset, tariff.changes, minute, now)
     }
 
-    day = high_reading(tariff.offset, tariff.changes, since).floor_div(minutes_per_day)
+    day = day_of(tariff, since)
     if day == today { return offers }
 
-    since = minute_reaching(tariff, (day + 1) * minutes_per_day, since, now)
+    since = minute_reaching(tariff, midnight_after(day), since, now)
     total = tariff.calendar.hour_price(day, tariff.hour)
     if total < todays_price {
       offers.push(Plan { quote: Quote { total, hours: 1 }, until: since - 1 + minutes_per_hour })
     }
   }
+}
+
+// Returns the day that a minute is in, by the site's clock.
+inline fn day_of(tariff: Tariff, minute: EarlyMinute) -> Int {
+  day_of_reading(high_reading(tariff.offset, tariff.changes, minute))
 }
 
 // Returns the minute after `now` at which the high reading reaches `target`, or `limit` if that
@@ -287,7 +323,7 @@ fn cross(tariff: Tariff, plans: [Plan], stretch: Stretch, goal: ProofOnly<Goal>)
   for hour in stretch.early_hours { longer.push(bought_after(best, hour)) }
   proof crossing_keeps_the_goal(tariff, plans, stretch, goal, best, longer)
 
-  // This is what limits the number of plans that are kept.
+  // The plans end at no more than 62 different minutes, and pruning leaves at most one for each.
   proof crossing_stays_in_reach(tariff, plans, stretch, goal.departure, best, longer)
 
   spec tried = longer
@@ -322,7 +358,8 @@ fn bought_after(earlier: Quote, later: Plan) -> Plan {
   Plan { quote, until: later.until }
 }
 
-// Keeps the plans that are better than all which last as long, and one of any that tie.
+// Keeps the plans that are better than all which last as long, and one of any that tie. This is
+// what limits the number of plans.
 fn useful_plans(take plans: List<Plan>) -> List<Plan> {
   claim every plan in result { (old plans).has(plan) }
   claim every plan in old plans {
@@ -334,6 +371,7 @@ fn useful_plans(take plans: List<Plan>) -> List<Plan> {
 
   plans.sort_by(plan => (-plan.until, plan.quote.rank()))
   var useful = List<Plan>()
+  useful.reserve(plans.size)
   for at, plan in plans {
     invariant every kept in useful { plans[..at].has(kept) }
     invariant every seen in plans[..at] {
