@@ -1,3 +1,4 @@
+import ./cases { Case, random_case }
 import ./model
 
 const set_back: Changes = [Change { at: 1000, offset: 60 }]
@@ -37,7 +38,7 @@ test "a reading that's repeated is reached the first time" {
 }
 
 test "the high reading matches the plain model" (seed: u64) {
-  model.Case { tariff, arrival, departure } = model.random_case(seed, 0)
+  Case { tariff, arrival, departure } = random_case(seed, :absent)
   for at, high in model.high_readings(tariff, arrival, departure) {
     expect high_reading(tariff.offset, tariff.changes, arrival + at) == high
   }

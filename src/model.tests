@@ -1,12 +1,10 @@
-// A slow, plain version of the rules, which works a minute at a time, and cases to try it on.
-// It's written from SPEC.md, and only calls the program's functions to make those cases.
-import random
-import ./calendar { Calendar, Days, Form, Slot, Term }
-import ./clock { Change }
+// A slow, plain version of the rules, which works a minute at a time. It's written from SPEC.md,
+// and calls none of the program's functions.
+import ./calendar { Form, Slot, Term }
 import ./pricing { Quote }
-import ./tariff { Evening, Tariff }
+import ./tariff { Tariff }
 
-pub fn reading(tariff: Tariff, minute: Int) -> Int {
+fn reading(tariff: Tariff, minute: Int) -> Int {
   var offset: Int = tariff.offset
   for change in tariff.changes {
     if change.at <= minute { offset = change.offset }
@@ -127,92 +125,4 @@ fn better(a: Quote, b: Quote) -> Quote {
   }
 
   if a.evenings > b.evenings { a } else { b }
-}
-
-pub data Case { tariff: Tariff, arrival: Int, departure: Int }
-
-// Makes a stay of up to four days that begins near `around`, among wild clock changes. Prices are
-// small and times are often round, so that ties and exact fits are common.
-pub fn random_case(seed: u64, around: Int) -> Case {
-  var rng = random.new(seed)
-  step = [1, 1, 20, 60][rng.below(4)]
-  hour = 1 + rng.below(4)
-  evening = Evening {
-    price: 1 + rng.below(hour * [2, 14][rng.below(2)]),
-    start: multiple_below(edit rng, step, 1440),
-    end: multiple_below(edit rng, step, 1440),
-  }
-
-  var changes = List<Change>(), at = around - 1440
-  gap = [120, 1800][rng.below(2)]
-  for _ in 0..rng.below(12) {
-    at += step + multiple_below(edit rng, step, gap)
-    changes.push(Change { at, offset: random_offset(edit rng, step) })
-  }
-
-  tariff = Tariff {
-    hour,
-    evening: if rng.below(5) > 0 { evening } else { none },
-    day: if rng.below(5) > 0 { 1 + rng.below(hour * [2, 28][rng.below(2)]) } else { none },
-    free: [0, 0, 10, 1440][rng.below(4)],
-    offset: random_offset(edit rng, step),
-    changes,
-  }
-
-  arrival = around - 1440 + multiple_below(edit rng, step, 2880)
-  length = multiple_below(edit rng, step, [180, 1440, 5760][rng.below(3)])
-  Case { tariff, arrival, departure: arrival + length }
-}
-
-// The same, with other prices on some of the days around the stay.
-pub fn random_calendar_case(seed: u64, around: Int) -> Case {
-  var case = random_case(seed, around), rng = random.new(~seed), calendar = Calendar()
-  for _ in 0..rng.below(25) {
-    kind = [Term.hour, :evening, :day][rng.below(3)]
-    form = Form.all[rng.below(3)]
-    number = if form is :weekdays { rng.below(7) } else { day_of(around) - 2 + rng.below(8) }
-    calendar.set(kind, Days { form, numbers: [number] }, random_price(edit rng, kind))
-  }
-
-  case.tariff.calendar = calendar
-
-  // Prices change at midnight, so half of the stays are short and begin close to one.
-  if rng.below(2) == 0 {
-    highs = high_readings(case.tariff, case.arrival, case.arrival + 3200)
-    midnight = highs.find_where(high => day_of(high) != day_of(highs[0])) else panic("a day ends")
-    case.arrival += midnight - 70 + rng.below(140)
-    case.departure = case.arrival + rng.below(200)
-  }
-
-  case
-}
-
-// The same, with other free minutes on some of those days too.
-pub fn random_free_case(seed: u64, around: Int) -> Case {
-  var case = random_calendar_case(seed, around), rng = random.new(seed ^ 0xf4ee)
-  length = case.departure - case.arrival
-  for _ in 0..rng.below(12) {
-    form = Form.all[rng.below(3)]
-    number = if form is :weekdays { rng.below(7) } else { day_of(around) - 2 + rng.below(6) }
-    near_fit = (length - 5 + rng.below(80)).clamp(0, 1440)
-    minutes = [0, 1440, rng.below(1441), near_fit][rng.below(4)]
-    case.tariff.calendar.set(:free, Days { form, numbers: [number] }, minutes)
-  }
-
-  case
-}
-
-fn random_price(edit rng: random.Rng, kind: Term) -> Int? {
-  if kind is :hour { return 1 + rng.below(8) }
-  if rng.below(5) == 0 { return none }
-  if kind is :day and rng.below(4) == 0 { return 0 }
-  1 + rng.below([8, 70][rng.below(2)])
-}
-
-fn random_offset(edit rng: random.Rng, step: Int) -> Int {
-  multiple_below(edit rng, step, 1680 + step) - 840
-}
-
-fn multiple_below(edit rng: random.Rng, step: Int, limit: Int) -> Int {
-  rng.below(limit / step) * step
 }

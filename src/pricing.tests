@@ -1,4 +1,5 @@
 import ./calendar { Amount, Days, Term }
+import ./cases { Case, OnLines, random_case }
 import ./clock { Change }
 import ./model
 import ./tariff { Evening }
@@ -13,6 +14,12 @@ const city = Tariff {
 
 // Hours past 23 fall on later days.
 fn at(hour: Int, minute: Int) -> Int { hour * 60 + minute }
+
+// Adds an `on` line for one date.
+fn Tariff.on(take self, day: Int, term: Term, amount: Amount?) -> Tariff {
+  @calendar.set(term, Days { form: :date, numbers: [day] }, amount)
+  self
+}
 
 test "a stay past the free minutes is covered from its first minute" {
   expect price(city, at(9, 0), at(9, each(0, 10))) == Quote {}
@@ -65,24 +72,6 @@ test "a day that the clock skips needs no ticket" {
   expect price(tariff, at(12, 0), at(60, 0)) == Quote { total: 300, days: 2 }
 }
 
-test "the price matches the plain model" (seed: u64) {
-  for nearby in 0..10 {
-    model.Case { tariff, arrival, departure } = model.random_case(seed +% u64(nearby), 0)
-    expect price(tariff, arrival, departure) == model.price(tariff, arrival, departure)
-  }
-}
-
-test "arriving earlier never lowers the total (P4)" (seed: u64, earlier: u8) {
-  model.Case { tariff, arrival, departure } = model.random_case(seed, 0)
-  expect price(tariff, arrival - earlier, departure).total
-    >= price(tariff, arrival, departure).total
-}
-
-fn Tariff.on(take self, day: Int, term: Term, amount: Amount?) -> Tariff {
-  @calendar.set(term, Days { form: :date, numbers: [day] }, amount)
-  self
-}
-
 test "each day ticket has its own day's price, with or without a plain line" {
   expect price(city.on(1, :day, 700), at(9, 0), at(40, 0)) == Quote { total: 2200, days: 2 }
   expect price(Tariff { hour: 250, offset: 0 }.on(1, :day, 700), at(22, 0), at(49, 0))
@@ -131,20 +120,6 @@ test "an hour ticket can start before the earliest stay that can be priced" {
   expect price(city.on(0, :hour, 1), -clock.max_minute, -clock.max_minute + 30).total == 250
 }
 
-test "the price matches the plain model, whatever the days' prices" (seed: u64) {
-  for nearby in 0..10 {
-    model.Case { tariff, arrival, departure } = model.random_calendar_case(seed +% u64(nearby), 0)
-    expect price(tariff, arrival, departure) == model.price(tariff, arrival, departure)
-  }
-}
-
-test "a longer stay never costs less, whatever the days' prices" (seed: u64, extra: u8) {
-  model.Case { tariff, arrival, departure } = model.random_calendar_case(seed, 0)
-  total = price(tariff, arrival, departure).total
-  expect price(tariff, arrival - extra, departure).total >= total
-  expect price(tariff, arrival, departure + extra).total >= total
-}
-
 test "a stay has the free minutes of the day that it arrives in, be they more or fewer" {
   tariff = city.on(1, :free, 120).on(3, :free, 0)
   expect price(tariff, at(24, 0), at(26, 0)) == Quote {}
@@ -187,15 +162,16 @@ test "R18 can look back from the earliest stay that can be priced" {
   expect price(city.on(0, :free, 1), -clock.max_minute, -clock.max_minute + 30).total == 250
 }
 
-test "the price matches the plain model, whatever the days' free minutes" (seed: u64) {
+test "the price matches the plain model" (seed: u64) {
+  on_lines = each(OnLines.all)
   for nearby in 0..10 {
-    model.Case { tariff, arrival, departure } = model.random_free_case(seed +% u64(nearby), 0)
+    Case { tariff, arrival, departure } = random_case(seed +% u64(nearby), on_lines)
     expect price(tariff, arrival, departure) == model.price(tariff, arrival, departure)
   }
 }
 
-test "a longer stay never costs less, whatever the days' free minutes" (seed: u64, extra: u8) {
-  model.Case { tariff, arrival, departure } = model.random_free_case(seed, 0)
+test "arriving earlier or leaving later never costs less (P2 and P4)" (seed: u64, extra: u8) {
+  Case { tariff, arrival, departure } = random_case(seed, each(OnLines.all))
   total = price(tariff, arrival, departure).total
   expect price(tariff, arrival - extra, departure).total >= total
   expect price(tariff, arrival, departure + extra).total >= total

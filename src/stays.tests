@@ -1,5 +1,6 @@
 import random
 import time
+import ./cases { Case, OnLines, random_case }
 import ./model
 
 const hourly = Tariff { hour: 1, offset: 0 }
@@ -87,8 +88,7 @@ fn written(instant: Int, offset: Int) -> Text {
 test "the offsets that a stay is written in don't matter (P6)" (seed: u64) {
   var rng = random.new(seed)
   day = 10_970 + rng.below(36_500)  // Some day from 2000 to 2099.
-  cases = [model.random_case(seed, day * 1440), model.random_free_case(seed, day * 1440)]
-  model.Case { tariff, arrival, departure } = cases[each(0, 1)]
+  Case { tariff, arrival, departure } = random_case(seed, each(OnLines.all), day * 1440)
   quote = model.price(tariff, arrival, departure)
   for _ in 0..5 {
     line = "{written(arrival, rng.below(1681) - 840)} {written(departure, rng.below(1681) - 840)}"
