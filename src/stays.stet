@@ -13,6 +13,17 @@ const max_stay_minutes = 366 * minutes_per_day
 // One more than a stay has, which is enough to see that there are too many.
 const field_limit = 3
 
+// One more than a TIME has, which is enough to see that a field is too long.
+const field_byte_limit = fields.max_time_bytes + 1
+
+// What's kept of a line that hasn't ended yet. It may end in a CR that will be dropped, which takes
+// a byte off its last field or removes that field, so each is one more than the limit.
+const kept_fields = field_limit + 1
+const kept_field_bytes = field_byte_limit + 1
+
+// README.md promises this limit. It has room for each kept field and a space after it.
+const max_unfinished_bytes = 100
+
 // Each name is the word in the message.
 type Refusal = missing | malformed | reversed | toolong
 
@@ -36,7 +47,7 @@ pub type Batch {
   line_number: Int = 0,
   pub readonly has_refused: Bool = false,
 }
-  claim @unfinished_line.size <= 100  // However long the line is.
+  claim @unfinished_line.size <= max_unfinished_bytes  // However long the line is.
 
 // The batch is as it should be once it has been fed this input, in chunks of any sizes.
 pub spec fn Batch.has_read(self, input: [u8]) -> Bool {
@@ -116,27 +127,28 @@ pub fn Batch.finish(edit self) -> Output {
   output
 }
 
-// Returns a few bytes that get the same answer as the start of this line, however it goes on, so
-// that a line of any length takes little memory. A line that has too many fields, or too long a
-// one, still does after its last CR is dropped.
+// Returns a few bytes that can stand in for the start of a line, so that a line of any length takes
+// little memory. Lines that resemble each other get the same answer however they go on, which
+// `endings_are_judged_alike` proves.
 fn shortened(start: [u8]) -> List<u8> {
-  claim every rest: List<u8> { are_judged_alike(result + rest, start + rest) } by {
-    endings_are_judged_alike(result, start, rest)
-  }
-
   claim resembles(result, start) and (start.has('\n') or not result.has('\n'))
-  claim result.size <= 100
+  claim result.size <= max_unfinished_bytes
 
   proof fields_are_made_of_the_line(start)
   var short = List<u8>()
-  for at, field in fields.split(start, field_limit + 1) {
+  for at, field in fields.split(start, kept_fields) {
     invariant forms.fields(short).size == at and is_in_field(short) == (at > 0)
-    invariant every i in 0..at { agree(forms.fields(short)[i], forms.fields(start)[i], 24) }
-    invariant short.size <= max(25 * at - 1, 0) and (start.has('\n') or not short.has('\n'))
+    invariant every i in 0..at {
+      agree(forms.fields(short)[i], forms.fields(start)[i], kept_field_bytes)
+    }
 
-    proof one_more_field(short, field.first_items(fields.max_time_bytes + 2))
+    invariant short.size <= at * kept_field_bytes + max(at - 1, 0)  // The fields and the spaces.
+    invariant start.has('\n') or not short.has('\n')
+
+    kept = field.first_items(kept_field_bytes)
+    proof one_more_field(short, kept)
     if at > 0 { short.push(' ') }
-    short.extend(field.first_items(fields.max_time_bytes + 2))
+    short.extend(kept)
   }
 
   if start.ends_with(" ") { short.push(' ') }

@@ -20,12 +20,13 @@ spec fn all_agree(these: [[u8]], those: [[u8]], long: Int) -> Bool {
   these.size == those.size and every i in 0..these.size { agree(these[i], those[i], long) }
 }
 
-// Three fields are too many, and 23 bytes too long for a TIME. One more allows for a dropped CR.
+// Both lines have too many fields, or each field is the same in both or too long in both. That
+// stays true if a last CR is dropped.
 spec fn resembles(line: [u8], other: [u8]) -> Bool {
   these = forms.fields(line)
   those = forms.fields(other)
-  if these.size >= 4 and those.size >= 4 { return true }
-  all_agree(these, those, 24)
+  if these.size >= kept_fields and those.size >= kept_fields { return true }
+  all_agree(these, those, kept_field_bytes)
     and is_in_field(line) == is_in_field(other)
     and (line.size == 0) == (other.size == 0)
 }
@@ -113,7 +114,8 @@ proof fn resembles_after(line: [u8], other: [u8], rest: [u8]) {
 }
 
 spec fn mean_the_same(these: [[u8]], those: [[u8]]) -> Bool {
-  (these.size >= 3 and those.size >= 3) or all_agree(these, those, 23)
+  (these.size >= field_limit and those.size >= field_limit)
+    or all_agree(these, those, field_byte_limit)
 }
 
 proof fn same_verdict(line: [u8], other: [u8]) {
