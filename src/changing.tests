@@ -48,12 +48,12 @@ fn text_of(lines: [Line]) -> Text {
     .join("")
 }
 
-type Change =
+type FileChange =
   | add(Lines)
   | export(kept: Count, Lines)  // It keeps the first lines, and may be longer or shorter.
   | correct(line: Count, Hour)
 
-fn Change.applied_to(self, lines: [Line]) -> List<Line> {
+fn FileChange.applied_to(self, lines: [Line]) -> List<Line> {
   match self {
     :add(more) => lines + more
     :export(kept, rest) => lines.first_items(kept) + rest
@@ -70,7 +70,7 @@ const last_operation = 30
 
 // Changes the file just before the operation. The answers have to be those that a pipe would get
 // for the file as it stood at some moment before the first of them.
-fn expect_right_answers(lines: [Line], change: Change, operation: Int) {
+fn expect_right_answers(lines: [Line], change: FileChange, operation: Int) {
   files: List<(Str, [u8])> = [("tariff", "hour 250\noffset Z\n".bytes)]
   scenarios.run(parking.main, autostart: false, files: files, other_programs: shell, () => {
     original = text_of(lines)
@@ -122,7 +122,7 @@ fn is_stopped(actual: CommandResult, whole: CommandResult) -> Bool {
 
 test "however the file changes, each answer is for its line as it stood at the start" (
   lines: Lines,
-  change: Change,
+  change: FileChange,
 ) with scenarios {
   expect_right_answers(lines, change, each(1..=last_operation))
 }
@@ -131,7 +131,7 @@ test "each kind of change, before each file operation" with scenarios {
   lines = List.filled_by(5, at => Line { leaves: at, gap: 9 })
   others = List.filled(6, Line { leaves: 7, gap: 8 })
   change = each(
-    Change.add(others),
+    FileChange.add(others),
     :export(0, others),
     :export(3, others),
     :export(3, []),

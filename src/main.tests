@@ -12,31 +12,30 @@ fn expect_run(tariff: Str, input: Str, expected: CommandResult) {
 fn stopped(message: Str) -> CommandResult { CommandResult { exit_code: 2, stderr: "{message}\n" } }
 
 const hourly = "hour 250\noffset Z\n"
-const city = "hour 250\nevening 600 18:00 06:00\nday 1500\noffset +01:00\n"
+const city_prices = "hour 250\nevening 600 18:00 06:00\nday 1500\n"
+const city = city_prices + "free 10\noffset +01:00\n"
 const summer_time = "change 2025-03-30T01:00Z +02:00\nchange 2025-10-26T01:00Z +01:00\n"
-const shoppers = city + "free 10\n" + summer_time + "on sat,sun free 120\n"
+const shoppers = city + summer_time + "on sat,sun free 120\n"
 const one_hour = "2025-01-15T09:00Z 2025-01-15T10:00Z\n"
 
 test "example: the free minutes and hour tickets" with scenarios {
-  tariff = "hour 250\nevening 600 18:00 06:00\nday 1500\nfree 10\noffset +01:00\n"
   input = "2025-01-15T09:00+01:00 2025-01-15T09:00+01:00\n"
     + "2025-01-15T09:00+01:00 2025-01-15T09:10+01:00\n"
     + "2025-01-15T09:00+01:00 2025-01-15T09:11+01:00\n"
     + "2025-01-15T09:00+01:00 2025-01-15T11:00+01:00\n"
     + "2025-01-15T08:00Z 2025-01-15T11:01+01:00\n"
   expected = CommandResult { stdout: "0 0 0 0\n0 0 0 0\n250 1 0 0\n500 2 0 0\n750 3 0 0\n" }
-  expect_run(tariff, input, expected)
+  expect_run(city, input, expected)
 }
 
 test "example: evening tickets" with scenarios {
-  tariff = "hour 250\nevening 600 18:00 06:00\nday 1500\nfree 10\noffset +01:00\n"
   input = "2025-01-15T17:30+01:00 2025-01-15T23:00+01:00\n"
     + "2025-01-15T19:00+01:00 2025-01-15T21:00+01:00\n"
     + "2025-01-15T19:00+01:00 2025-01-15T21:01+01:00\n"
     + "2025-01-15T19:00+01:00 2025-01-16T06:00+01:00\n"
     + "2025-01-15T19:00+01:00 2025-01-16T06:01+01:00\n"
   expected = CommandResult { stdout: "850 1 1 0\n500 2 0 0\n600 0 1 0\n600 0 1 0\n850 1 1 0\n" }
-  expect_run(tariff, input, expected)
+  expect_run(city, input, expected)
 }
 
 test "example: day tickets" with scenarios {
@@ -49,7 +48,7 @@ test "example: day tickets" with scenarios {
 }
 
 test "example: a night when the clocks go forward" with scenarios {
-  tariff = city + summer_time
+  tariff = city_prices + "offset +01:00\n" + summer_time
   input = "2025-03-30T01:30+01:00 2025-03-30T03:30+02:00\n"
     + "2025-03-29T23:00+01:00 2025-03-30T06:00+02:00\n"
     + "2025-03-29T23:00+01:00 2025-03-30T06:01+02:00\n"
@@ -60,7 +59,7 @@ test "example: a night when the clocks go forward" with scenarios {
 }
 
 test "example: a night when the clocks go back" with scenarios {
-  tariff = "hour 250\nevening 600 18:00 06:00\nday 1500\nfree 10\noffset +01:00\n" + summer_time
+  tariff = city + summer_time
   input = "2025-10-26T02:50+02:00 2025-10-26T02:10+01:00\n"
     + "2025-10-26T02:30+02:00 2025-10-26T02:30+01:00\n"
     + "2025-10-25T20:00+02:00 2025-10-26T06:00+01:00\n"
@@ -128,8 +127,7 @@ test "example: a price of 0" with scenarios {
 }
 
 test "example: weekend prices" with scenarios {
-  tariff = "hour 250\nevening 600 18:00 06:00\nday 1500\nfree 10\noffset +01:00\n"
-    + "on sat,sun hour 100\non sun,sat day 500\n"
+  tariff = city + "on sat,sun hour 100\non sun,sat day 500\n"
   input = "2025-01-17T14:00+01:00 2025-01-19T20:00+01:00\n"
     + "2025-01-15T09:00+01:00 2025-01-15T11:00+01:00\n"
     + "2025-01-18T09:00+01:00 2025-01-18T11:00+01:00\n"
@@ -176,8 +174,7 @@ test "example: evenings with their own prices" with scenarios {
 }
 
 test "example: free days" with scenarios {
-  tariff = "hour 250\nevening 600 18:00 06:00\nday 1500\nfree 10\noffset +01:00\non sun day 0\n"
-    + "on 2025-12-25/2025-12-26 day 0\n"
+  tariff = city + "on sun day 0\non 2025-12-25/2025-12-26 day 0\n"
   input = "2025-01-19T09:00+01:00 2025-01-19T09:10+01:00\n"
     + "2025-01-19T09:00+01:00 2025-01-19T09:11+01:00\n"
     + "2025-01-19T20:00+01:00 2025-01-20T00:00+01:00\n"
@@ -206,7 +203,7 @@ test "example: spans that share a day" with scenarios {
   expect_run(tariff, one_hour, stopped("tariff 4: repeated"))
 }
 
-test "example: a free hour" with scenarios {
+test "example: an hour ticket can't cost 0" with scenarios {
   tariff = "hour 250\noffset Z\non sun hour 100\non sat,sun hour 0\n"
   expect_run(tariff, one_hour, stopped("tariff 4: range"))
 }
@@ -239,7 +236,6 @@ test "example: the free minutes go by the site's day of arrival" with scenarios 
 
 test "example: free minutes for a season, with dates that outrank it" with scenarios {
   tariff = city
-    + "free 10\n"
     + summer_time
     + "on 2025-12-20 free 0\non sat,sun free 120\n"
     + "on 2025-12-01/2025-12-24 free 30\non 2025-12-14 free 240\n"
@@ -293,7 +289,7 @@ test "example: free minutes can't be `none`" with scenarios {
   expect_run(tariff, input, stopped("tariff 3: malformed"))
 }
 
-test "example: the stays of an export, and of those that overwrite it" with scenarios {
+test "example: with only hour tickets, each hour that's begun is charged" with scenarios {
   input = "2025-01-15T09:00Z 2025-01-15T10:01Z\n"
     + "2025-01-16T01:00Z 2025-01-16T23:01Z\n"
     + "2025-01-15T09:00Z 2025-01-15T19:01Z\n"

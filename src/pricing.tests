@@ -4,7 +4,8 @@ import ./clock { Change }
 import ./model
 import ./tariff { Evening }
 
-const city = Tariff {
+// The prices of SPEC.md's examples, at a site whose clock reads the same as the minute.
+const utc_city = Tariff {
   hour: 250,
   evening: Evening { price: 600, start: at(18, 0), end: at(6, 0) },
   day: 1500,
@@ -22,35 +23,35 @@ fn Tariff.on(take self, day: Int, term: Term, amount: Amount?) -> Tariff {
 }
 
 test "a stay past the free minutes is covered from its first minute" {
-  expect price(city, at(9, 0), at(9, each(0, 10))) == Quote {}
-  expect price(city, at(9, 0), at(9, 11)) == Quote { total: 250, hours: 1 }
-  expect price(city, at(9, 0), at(10, 1)) == Quote { total: 500, hours: 2 }
+  expect price(utc_city, at(9, 0), at(9, each(0, 10))) == Quote {}
+  expect price(utc_city, at(9, 0), at(9, 11)) == Quote { total: 250, hours: 1 }
+  expect price(utc_city, at(9, 0), at(10, 1)) == Quote { total: 500, hours: 2 }
 }
 
 test "an hour ticket bridges the gap to the evening" {
-  expect price(city, at(17, 30), at(23, 0)) == Quote { total: 850, hours: 1, evenings: 1 }
+  expect price(utc_city, at(17, 30), at(23, 0)) == Quote { total: 850, hours: 1, evenings: 1 }
 }
 
 test "a dearer plan wins if it lasts longer" {
   // At midnight the evening ticket has cost more than an hour would have, but it runs on to 03:00.
-  tariff = Tariff { ..city, evening: Evening { price: 600, start: at(23, 0), end: at(3, 0) } }
+  tariff = Tariff { ..utc_city, evening: Evening { price: 600, start: at(23, 0), end: at(3, 0) } }
   expect price(tariff, at(23, 0), at(27, 0)) == Quote { total: 600, evenings: 1 }
 }
 
 test "an hour ticket can run across a whole evening" {
-  tariff = Tariff { ..city, evening: Evening { price: 1, start: at(12, 0), end: at(12, 10) } }
+  tariff = Tariff { ..utc_city, evening: Evening { price: 1, start: at(12, 0), end: at(12, 10) } }
   expect price(tariff, at(11, 30), at(12, 30)) == Quote { total: 250, hours: 1 }
   expect price(tariff, at(11, 0), at(13, 10)) == Quote { total: 501, hours: 2, evenings: 1 }
 }
 
 test "an evening that ends when it starts lasts a whole day" {
-  tariff = Tariff { ..city, evening: Evening { price: 600, start: at(7, 0), end: at(7, 0) } }
+  tariff = Tariff { ..utc_city, evening: Evening { price: 600, start: at(7, 0), end: at(7, 0) } }
   expect price(tariff, at(7, 0), at(31, 0)) == Quote { total: 600, evenings: 1 }
   expect price(tariff, at(7, 0), at(31, 1)) == Quote { total: 850, hours: 1, evenings: 1 }
 }
 
 test "ties go to fewest tickets, then most days, then most evenings" {
-  expect price(city, at(9, 0), at(15, 0)) == Quote { total: 1500, days: 1 }
+  expect price(utc_city, at(9, 0), at(15, 0)) == Quote { total: 1500, days: 1 }
 
   evening = Evening { price: 5, start: at(18, 0), end: at(6, 0) }
   level = Tariff { hour: 5, evening, day: 5, offset: 0 }
@@ -73,20 +74,20 @@ test "a day that the clock skips needs no ticket" {
 }
 
 test "each day ticket has its own day's price, with or without a plain line" {
-  expect price(city.on(1, :day, 700), at(9, 0), at(40, 0)) == Quote { total: 2200, days: 2 }
+  expect price(utc_city.on(1, :day, 700), at(9, 0), at(40, 0)) == Quote { total: 2200, days: 2 }
   expect price(Tariff { hour: 250, offset: 0 }.on(1, :day, 700), at(22, 0), at(49, 0))
     == Quote { total: 1450, hours: 3, days: 1 }
 }
 
 test "an evening has the price of the day that it began on, if it's sold for that day" {
-  tariff = city.on(0, :evening, 900).on(1, :evening, none)
+  tariff = utc_city.on(0, :evening, 900).on(1, :evening, none)
   expect price(tariff, at(25, 0), at(30, 0)) == Quote { total: 900, evenings: 1 }
   expect price(tariff, at(49, 0), at(54, 0)) == Quote { total: 1250, hours: 5 }
   expect price(tariff, at(66, 0), at(78, 0)) == Quote { total: 600, evenings: 1 }
 }
 
 test "a free day's ticket is counted, but not if it isn't needed" {
-  tariff = city.on(0, :day, 0)
+  tariff = utc_city.on(0, :day, 0)
   expect price(tariff, at(9, 0), at(9, 10)) == Quote {}
   expect price(tariff, at(9, 0), at(24, 0)) == Quote { days: 1 }
   expect price(tariff, at(9, 0), at(24, 1)) == Quote { total: 250, hours: 1, days: 1 }
@@ -94,7 +95,7 @@ test "a free day's ticket is counted, but not if it isn't needed" {
 }
 
 test "an hour ticket has the price of the day that it starts in, even before arrival" {
-  tariff = city.on(0, :hour, 100)
+  tariff = utc_city.on(0, :hour, 100)
   expect price(tariff, at(24, 20), at(24, 59)) == Quote { total: 100, hours: 1 }
   expect price(tariff, at(24, 20), at(25, 0)) == Quote { total: 250, hours: 1 }
   expect price(tariff, at(23, 30), at(24, 59)) == Quote { total: 200, hours: 2 }
@@ -117,11 +118,11 @@ test "an hour ticket can't start in a day that the clock skips" {
 }
 
 test "an hour ticket can start before the earliest stay that can be priced" {
-  expect price(city.on(0, :hour, 1), -clock.max_minute, -clock.max_minute + 30).total == 250
+  expect price(utc_city.on(0, :hour, 1), -clock.max_minute, -clock.max_minute + 30).total == 250
 }
 
 test "a stay has the free minutes of the day that it arrives in, be they more or fewer" {
-  tariff = city.on(1, :free, 120).on(3, :free, 0)
+  tariff = utc_city.on(1, :free, 120).on(3, :free, 0)
   expect price(tariff, at(24, 0), at(26, 0)) == Quote {}
   expect price(tariff, at(24, 0), at(26, 1)) == Quote { total: 600, evenings: 1 }
   expect price(tariff, at(23, 59), at(24, 10)) == Quote { total: 250, hours: 1 }
@@ -136,16 +137,17 @@ test "a clock set back across midnight doesn't bring yesterday's free minutes ba
 }
 
 test "a stay is let off if arriving the day before would have made it free (R18)" {
-  tariff = city.on(0, :free, 120)
+  tariff = utc_city.on(0, :free, 120)
   expect price(tariff, each(at(23, 59), at(24, 0), at(25, 0)), at(25, 59)) == Quote {}
   expect price(tariff, at(25, 0), at(26, 0)) == Quote { total: 250, hours: 1 }
   expect price(tariff, at(23, 58), at(25, 59)) == Quote { total: 600, evenings: 1 }
-  expect price(city.on(0, :free, 1440), at(47, 0), at(47, 59)) == Quote {}
-  expect price(city.on(0, :free, 1440), at(47, 0), at(48, 0)) == Quote { total: 250, hours: 1 }
+  expect price(utc_city.on(0, :free, 1440), at(47, 0), at(47, 59)) == Quote {}
+  expect price(utc_city.on(0, :free, 1440), at(47, 0), at(48, 0)) == Quote { total: 250, hours: 1 }
 }
 
 test "a stay in a free day keeps its ticket, as arriving earlier wouldn't cost less" {
-  expect price(city.on(0, :free, 120).on(1, :day, 0), at(24, 10), at(25, 0)) == Quote { days: 1 }
+  expect price(utc_city.on(0, :free, 120).on(1, :day, 0), at(24, 10), at(25, 0))
+    == Quote { days: 1 }
 }
 
 test "R18 looks back past a short day, but not to one that the clock skips" {
@@ -159,7 +161,7 @@ test "R18 looks back past a short day, but not to one that the clock skips" {
 }
 
 test "R18 can look back from the earliest stay that can be priced" {
-  expect price(city.on(0, :free, 1), -clock.max_minute, -clock.max_minute + 30).total == 250
+  expect price(utc_city.on(0, :free, 1), -clock.max_minute, -clock.max_minute + 30).total == 250
 }
 
 test "the price matches the plain model" (seed: u64) {

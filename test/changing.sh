@@ -2,11 +2,7 @@
 # Tries the built program, $PROGRAM, on a file of stays that changes while it's being read. It runs
 # in an empty folder.
 set -eu
-
-# check EXPECTED ACTUAL
-check() {
-  [ "$1" = "$2" ] || { echo "expected '$1', but got '$2'"; exit 1; }
-}
+. "$(dirname "$0")/helpers.sh"
 
 printf 'hour 250\noffset Z\n' > tariff
 stay='2025-01-15T09:00Z 2025-01-15T10:01Z'
@@ -15,12 +11,12 @@ stay='2025-01-15T09:00Z 2025-01-15T10:01Z'
 echo "$stay" > stays
 code=0
 (ulimit -f 100; "$PROGRAM" tariff < stays >> stays 2> /dev/null) || code=$?
-check "$(printf '0 %s\n500 2 0 0' "$stay")" "$code $(head -n 5 stays)"
+expect_equal "$(printf '0 %s\n500 2 0 0' "$stay")" "$code $(head -n 5 stays)"
 
 echo x > stays
 code=0
 (ulimit -f 100; "$PROGRAM" tariff < stays > /dev/null 2>> stays) || code=$?
-check "$(printf '1 x\nstay 1: missing')" "$code $(head -n 5 stays)"
+expect_equal "$(printf '1 x\nstay 1: missing')" "$code $(head -n 5 stays)"
 
 # Prices 500,000 stays, and runs the command when the first answer arrives. There are more answers
 # than a pipe holds, so the program is still reading then.
@@ -31,16 +27,16 @@ price_during() {
 }
 
 # The run stops, with no wrong price, and with no blame for a stay that was cut in two.
-check_stops() {
+expect_stop() {
   price_during "$@"
-  check '500 2 0 0' "$(uniq out)"
-  check '2 input' "$(cat code) $(cat err)"
+  expect_equal '500 2 0 0' "$(uniq out)"
+  expect_equal '2 input' "$(cat code) $(cat err)"
 }
 
-check_finishes() {
+expect_finish() {
   price_during "$@"
-  check '500 2 0 0' "$(uniq out)"
-  check '0 500000 ' "$(cat code) $(grep -c '' out) $(cat err)"
+  expect_equal '500 2 0 0' "$(uniq out)"
+  expect_equal '0 500000 ' "$(cat code) $(grep -c '' out) $(cat err)"
 }
 
 # Makes line 400,000 leave at 19:01. The file keeps its size and its modification time.
@@ -54,14 +50,14 @@ yes "$stay" | head -n 500000 > original
 yes '2025-01-16T01:00Z 2025-01-16T23:01Z' | head -n 500000 > new
 head -n 100000 new > shorter
 
-check_stops cp /dev/null stays
-check_stops cp new stays
-check_stops cp shorter stays
-check_stops change_one_digit
+expect_stop cp /dev/null stays
+expect_stop cp new stays
+expect_stop cp shorter stays
+expect_stop change_one_digit
 
-check_finishes sh -c 'cat new >> stays'
-check_finishes rm stays
-check_finishes mv new stays
+expect_finish sh -c 'cat new >> stays'
+expect_finish rm stays
+expect_finish mv new stays
 
 # Nor are answers taken for stays when they're added long before the file has all been priced.
 cp original stays
@@ -74,4 +70,4 @@ mkfifo slow
 { printf '%s\n2025-01-16T01:00Z' "$stay" > stays; cat tariff; } > slow
 code=0
 wait $! || code=$?
-check "$(printf '1 500 2 0 0\n- stay 2: missing')" "$code $(cat out) $(cat err)"
+expect_equal "$(printf '1 500 2 0 0\n- stay 2: missing')" "$code $(cat out) $(cat err)"
