@@ -158,6 +158,7 @@ fn read_tariff(path: Path) -> Tariff {
 }
 
 fn print(output: stays.Output) {
+  // Each complaint ends with an LF, and `print_error` adds one, which would make a blank line.
   if not output.complaints.is_empty() { io.print_error(output.complaints.trim_suffix("\n")) }
   if not output.answers.is_empty() {
     io.write_stdout(output.answers) catch _ { fail Failure.output }

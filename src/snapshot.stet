@@ -1,8 +1,9 @@
 // Reads a file as it stood at one moment, without keeping a copy of it (R16).
 //
-// The file is read twice. The first reading keeps a digest of each block, and the second only hands
-// over a block that still has that digest. The moment is the end of the first reading, which lies
-// between the two readings of every block.
+// The file is read through to keep a digest of each block, and that starts again, once, if the file
+// grew meanwhile. A last reading then only hands over a block that still has its digest, so there
+// are two or three readings in all. The moment is when the digests are finished, which comes after
+// every block was digested and before any is handed over.
 import io
 import siphash
 import system
@@ -14,7 +15,7 @@ const block_bytes = 65_536
 // again. The key is no secret, since whoever can write the file can put any stays in it anyway.
 fn digest(block: [u8]) -> u64 { siphash.siphash13([0; 16], 0, block) }
 
-// What's kept of the first reading.
+// What's kept of the file as it stood at that moment.
 type Summary { size: Size, digests: List<u64> }
   claim @size <= @digests.size * block_bytes
 

@@ -61,13 +61,13 @@ pub fn parse(text: [u8]) -> Tariff {
   claim if fails invalid {
     match invalid {
       :line(number, mistake) => rules.is_first_mistake(all, number, mistake.name)
-      :no_hour => rules.are_good(all) and rules.hours(all).size == 0
+      :no_hour => rules.are_good(all) and rules.hour_lines(all).size == 0
       :no_offset =>
-        rules.are_good(all) and rules.hours(all).size > 0 and rules.offsets(all).size == 0
+        rules.are_good(all) and rules.hour_lines(all).size > 0 and rules.offset_lines(all).size == 0
       :no_evening => rules.are_good(all)
-        and rules.hours(all).size > 0
-        and rules.offsets(all).size > 0
-        and rules.evenings(all).size == 0
+        and rules.hour_lines(all).size > 0
+        and rules.offset_lines(all).size > 0
+        and rules.evening_lines(all).size == 0
         and rules.has_on_evening(all)
     }
   }

@@ -75,12 +75,12 @@ pub spec fn term_named(field: [u8]) -> Term? {
 
 pub spec fn entries(lines: [[u8]]) -> [Entry] { lines.map(line => entry(line)) }
 
-pub spec fn hours(all: [Entry]) -> [Entry] { all.filter(each => each is :hour(_)) }
-pub spec fn evenings(all: [Entry]) -> [Entry] { all.filter(each => each is :evening(_, _, _)) }
-pub spec fn days(all: [Entry]) -> [Entry] { all.filter(each => each is :day(_)) }
-pub spec fn frees(all: [Entry]) -> [Entry] { all.filter(each => each is :free(_)) }
-pub spec fn offsets(all: [Entry]) -> [Entry] { all.filter(each => each is :offset(_)) }
-pub spec fn changes(all: [Entry]) -> [Entry] { all.filter(each => each is :change(_, _)) }
+pub spec fn hour_lines(all: [Entry]) -> [Entry] { all.filter(each => each is :hour(_)) }
+pub spec fn evening_lines(all: [Entry]) -> [Entry] { all.filter(each => each is :evening(_, _, _)) }
+pub spec fn day_lines(all: [Entry]) -> [Entry] { all.filter(each => each is :day(_)) }
+pub spec fn free_lines(all: [Entry]) -> [Entry] { all.filter(each => each is :free(_)) }
+pub spec fn offset_lines(all: [Entry]) -> [Entry] { all.filter(each => each is :offset(_)) }
+pub spec fn change_lines(all: [Entry]) -> [Entry] { all.filter(each => each is :change(_, _)) }
 pub spec fn on_lines(all: [Entry]) -> [Entry] { all.filter(each => each is :on(_, _, _)) }
 
 pub spec fn has_on_evening(all: [Entry]) -> Bool { all.any(each => each is :on(_, :evening, _)) }
@@ -106,14 +106,17 @@ pub spec fn mistake(earlier: [Entry], line: Entry) -> [u8]? {
     :skipped => none
     :missing => "missing"
     :malformed => "malformed"
-    :hour(price) => range_or_repeat(1 <= price <= 1_000_000, hours(earlier))
-    :evening(price, _, _) => range_or_repeat(1 <= price <= 1_000_000, evenings(earlier))
-    :day(price) => range_or_repeat(1 <= price <= 1_000_000, days(earlier))
-    :free(minutes) => range_or_repeat(0 <= minutes <= 1440, frees(earlier))
-    :offset(_) => range_or_repeat(true, offsets(earlier))
+    :hour(price) => range_or_repeat(1 <= price <= 1_000_000, hour_lines(earlier))
+    :evening(price, _, _) => range_or_repeat(1 <= price <= 1_000_000, evening_lines(earlier))
+    :day(price) => range_or_repeat(1 <= price <= 1_000_000, day_lines(earlier))
+    :free(minutes) => range_or_repeat(0 <= minutes <= 1440, free_lines(earlier))
+    :offset(_) => range_or_repeat(true, offset_lines(earlier))
     :change(at, _) => {
-      if changes(earlier).size >= 400 { return "range" }
-      if changes(earlier).last() is some(:change(previous, _)) and at <= previous { return "order" }
+      if change_lines(earlier).size >= 400 { return "range" }
+      if change_lines(earlier).last() is some(:change(previous, _)) and at <= previous {
+        return "order"
+      }
+
       none
     }
     :on(days, term, amount) => {
@@ -163,13 +166,14 @@ pub spec fn fill(all: [Entry], calendar: Calendar) -> Bool {
 pub spec fn spells(text: [u8], tariff: Tariff) -> Bool {
   all = entries(forms.lines(text))
   are_good(all)
-    and hours(all) == [:hour(tariff.hour)]
-    and evenings(all)
+    and hour_lines(all) == [:hour(tariff.hour)]
+    and evening_lines(all)
       == (if tariff.evening is some(e) { [:evening(e.price, e.start, e.end)] } else { [] })
-    and days(all) == (if tariff.day is some(price) { [:day(price)] } else { [] })
-    and (frees(all) == [:free(tariff.free)] or (frees(all).size == 0 and tariff.free == 0))
-    and offsets(all) == [:offset(tariff.offset)]
-    and changes(all) == tariff.changes.map(change => Entry.change(change.at, change.offset))
+    and day_lines(all) == (if tariff.day is some(price) { [:day(price)] } else { [] })
+    and (free_lines(all) == [:free(tariff.free)]
+      or (free_lines(all).size == 0 and tariff.free == 0))
+    and offset_lines(all) == [:offset(tariff.offset)]
+    and change_lines(all) == tariff.changes.map(change => Entry.change(change.at, change.offset))
     and fill(all, tariff.calendar)
-    and (evenings(all).size > 0 or not has_on_evening(all))
+    and (evening_lines(all).size > 0 or not has_on_evening(all))
 }
