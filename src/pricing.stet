@@ -177,6 +177,7 @@ fn search(tariff: Tariff, arrival: Minute, departure: Minute) -> Quote {
   spec goal = Goal { departure, best: tickets.best(tariff, arrival, departure) }
   var plans: List<Plan> = [Plan { quote: Quote {}, until: arrival }], now: Minute = arrival
   while now < departure {
+    // This is why the answer is right: some plan can still be finished as the best tickets.
     invariant lead_to(tariff, plans, now, goal)
 
     // README.md promises this limit.

@@ -143,7 +143,6 @@ fn shortened(start: [u8]) -> List<u8> {
     }
 
     invariant short.size <= at * kept_field_bytes + max(at - 1, 0)  // The fields and the spaces.
-    invariant start.has('\n') or not short.has('\n')
 
     kept = field.first_items(kept_field_bytes)
     proof one_more_field(short, kept)

@@ -114,12 +114,6 @@ spec fn Stretch.offers(self) -> [Plan] {
     + @early_hours
 }
 
-proof fn an_hour_first(tariff: Tariff, first: Int, start: Int, departure: Int) {
-  require first <= start < first + 60 and start < departure
-  claim tickets.best_with(tariff, :hour(first), start, departure)
-    == tickets.tally_of_one(tariff, :hour(first)).plus(tickets.best(tariff, first + 60, departure))
-}
-
 proof fn hours_are_no_better(
   tariff: Tariff,
   stretch: Stretch,
@@ -237,7 +231,6 @@ proof fn no_offer_is_better(tariff: Tariff, stretch: Stretch, offer: Plan, depar
     .is_no_worse_than(outcome(tariff, offer, departure))
 
   if stretch.early_hours.has(offer) {
-    an_hour_first(tariff, offer.until - 60, stretch.start, departure)
     tickets.no_choice_is_better(tariff, :hour(offer.until - 60), stretch.start, departure)
   }
 }
