@@ -321,7 +321,13 @@ fn cross(tariff: Tariff, plans: [Plan], stretch: Stretch, goal: ProofOnly<Goal>)
   best = best_quote(plans)
   if stretch.day is some(day) { longer.push(bought_after(best, day)) }
   if stretch.evening is some(evening) { longer.push(bought_after(best, evening)) }
-  for hour in stretch.early_hours { longer.push(bought_after(best, hour)) }
+  for hour in stretch.early_hours {
+    // Without this, the proof needs a long search.
+    invariant every done in longer { is_small(done.quote, stretch.end) }
+
+    longer.push(bought_after(best, hour))
+  }
+
   proof crossing_keeps_the_goal(tariff, plans, stretch, goal, best, longer)
 
   // The plans end at no more than 62 different minutes, and pruning leaves at most one for each.
